@@ -1,0 +1,103 @@
+// Record ids, and sets of them. An uploader's progress is the set of ids that it has acknowledged.
+import bytes { Bytes }
+
+// Records are numbered from 1, in the order that they were appended.
+pub type Id = Size where it >= 1
+
+// The ids from first to last, including both.
+pub data Span { first: Id, last: Id } where first <= last
+
+pub fn Span.count(self) -> Size { @last - @first + 1 }
+
+pub spec fn is_among(spans: [Span], id: Int) -> Bool {
+  any span in spans { span.first <= id <= span.last }
+}
+
+// A set is kept as runs of consecutive ids, so its size depends only on how many gaps it has.
+pub type IdSet { runs: List<Span> = [] }
+  // The runs are in order, with a gap between each and the next.
+  claim every i in 1..@runs.size { @runs[i - 1].last + 1 < @runs[i].first }
+
+pub IdSet is Bytes
+
+pub fn IdSet.new() -> IdSet { IdSet {} }
+
+pub spec fn IdSet.has(self, id: Int) -> Bool { is_among(@runs, id) }
+
+// Adds the spans' ids. They may be in any order, and may overlap each other or the set.
+pub fn IdSet.add_all(edit self, spans: [Span]) {
+  claim every id: Int { @has(id) == ((old self).has(id) or is_among(spans, id)) }
+
+  @runs = join_touching((@runs + spans).sorted_by(span => span.first))
+}
+
+fn join_touching(spans: [Span]) -> List<Span> {
+  proved require every i in 0..spans.size {
+    every j in i..spans.size { spans[i].first <= spans[j].first }
+  }
+
+  claim every id: Int { is_among(result, id) == is_among(spans, id) }
+  claim every i in 1..result.size { result[i - 1].last + 1 < result[i].first }
+
+  var runs = List<Span>()
+  for at, span in spans {
+    invariant every id: Int { is_among(runs, id) == is_among(spans[..at], id) }
+    invariant every i in 1..runs.size { runs[i - 1].last + 1 < runs[i].first }
+    invariant if runs.size > 0 { at > 0 and runs[runs.size - 1].first <= spans[at - 1].first }
+
+    if runs.last() is some(run) and span.first <= run.last + 1 {
+      runs[runs.size - 1] = Span { first: run.first, last: max(run.last, span.last) }
+    } else {
+      runs.push(span)
+    }
+  }
+
+  runs
+}
+
+// Returns how far the set reaches from 1 without a gap, which is 0 if it doesn't have 1.
+pub fn IdSet.cursor(self) -> Size {
+  claim every id in 1..=result { @has(id) }
+  claim not @has(result + 1)
+
+  proof runs_are_apart(@runs)
+  if @runs.first() is some(run) and run.first == 1 { run.last } else { 0 }
+}
+
+// Returns the ids of `range` that the set doesn't have, in order.
+pub fn IdSet.gaps_in(self, range: Span) -> List<Span> {
+  claim every id: Int {
+    is_among(result, id) == (range.first <= id <= range.last and not @has(id))
+  }
+
+  proof runs_are_apart(@runs)
+  var gaps = List<Span>(), next = range.first
+  start = @runs.partition_point(run => run.last < range.first)
+  for at in start..@runs.size {
+    invariant range.first <= next <= range.last
+    invariant every i in 0..at { @runs[i].last < next }
+    invariant every i in at..@runs.size { next <= @runs[i].last }
+    invariant every id: Int {
+      is_among(gaps, id) == (range.first <= id < next and not @has(id))
+    }
+
+    run = @runs[at]
+    if run.first > range.last { break }
+    if run.first > next { gaps.push(Span { first: next, last: run.first - 1 }) }
+    if run.last >= range.last { return gaps }
+    next = run.last + 1
+  }
+
+  gaps.push(Span { first: next, last: range.last })
+  gaps
+}
+
+// The type's claim compares only neighbors, so that it's quick to test when a set is loaded.
+proof fn runs_are_apart(runs: [Span]) {
+  require every i in 1..runs.size { runs[i - 1].last + 1 < runs[i].first }
+  claim every j in 0..runs.size {
+    every i in 0..j { runs[i].last + 1 < runs[j].first }
+  }
+
+  if runs.size > 1 { runs_are_apart(runs[..runs.size - 1]) }
+}
