@@ -64,6 +64,18 @@ pub fn IdSet.cursor(self) -> Size {
   if @runs.first() is some(run) and run.first == 1 { run.last } else { 0 }
 }
 
+// Returns the largest id in the set, or 0 if it's empty.
+pub fn IdSet.highest(self) -> Size {
+  claim every id: Int {
+    if @has(id) { id <= result }
+  }
+
+  claim result == 0 or @has(result)
+
+  proof runs_are_apart(@runs)
+  @runs.last()?.last else 0
+}
+
 // Returns the ids of `range` that the set doesn't have, in order.
 pub fn IdSet.gaps_in(self, range: Span) -> List<Span> {
   claim every id: Int {
@@ -90,6 +102,14 @@ pub fn IdSet.gaps_in(self, range: Span) -> List<Span> {
 
   gaps.push(Span { first: next, last: range.last })
   gaps
+}
+
+pub fn IdSet.has_all(self, range: Span) -> Bool {
+  claim result == every id in range.first..=range.last { @has(id) }
+
+  gaps = @gaps_in(range)
+  prove if gaps.size > 0 { is_among(gaps, gaps[0].first) }
+  gaps.is_empty()
 }
 
 // The type's claim compares only neighbors, so that it's quick to test when a set is loaded.

@@ -1,0 +1,168 @@
+// What a spool knows, apart from the records' bytes: which segments hold which records, and what
+// each uploader has acknowledged. All of the spool's decisions are made here, without any files.
+import bytes { Bytes }
+import ./ids { Id, IdSet, Span, is_among }
+
+// A read holds one whole segment in memory, so they're kept to 64 MiB.
+pub type SegmentLimit = Int where 1 <= it <= 67_108_864
+
+pub type Name = Text where is_one_word(it), "must be one word"
+
+fn is_one_word(text: Str) -> Bool {
+  not text.is_empty() and text.chars.all(c => not c.is_space() and not c.is_unsafe_to_print())
+}
+
+// The segment's records take up the first `size` bytes of its file.
+pub data Segment { ids: Span, size: Size }
+
+pub type Manifest {
+  pub readonly segment_limit: SegmentLimit,
+  pub readonly last_id: Size = 0,
+  pub readonly segments: List<Segment> = [],
+  pub readonly uploaders: Map<Name, IdSet> = Map(),
+}
+  claim every i in 1..@segments.size { @segments[i - 1].ids.last < @segments[i].ids.first }
+  claim every segment in @segments { segment.ids.last <= @last_id }
+  // Nobody has acknowledged a record that doesn't exist yet.
+  claim every _, acknowledged in @uploaders { acknowledged.highest() <= @last_id }
+  // No change drops an uploader or takes back an acknowledgment.
+  claim every method {
+    every name, acknowledged in (old self).uploaders {
+      @uploaders.has(name) and every id: Int {
+        if acknowledged.has(id) { @uploaders[name].has(id) }
+      }
+    }
+  }
+  // No change leaves an uploader waiting for a record that's gone.
+  claim every method {
+    if (old self).holds_all_that_waits() { @holds_all_that_waits() }
+  }
+
+pub Manifest is Bytes { is_saved = true }
+
+pub spec fn Manifest.holds(self, id: Int) -> Bool {
+  any segment in @segments { segment.ids.first <= id <= segment.ids.last }
+}
+
+spec fn Manifest.holds_all_that_waits(self) -> Bool {
+  every _, acknowledged in @uploaders {
+    every id in 1..=@last_id { acknowledged.has(id) or @holds(id) }
+  }
+}
+
+pub fn Manifest.new(segment_limit: SegmentLimit) -> Manifest {
+  claim result.holds_all_that_waits()
+
+  Manifest { segment_limit }
+}
+
+pub type Refusal = unknown_uploader(Text) | unknown_record(Id)
+
+// Returns the segment that ends with the latest record, unless that has been deleted.
+pub fn Manifest.open_segment(self) -> Segment? {
+  segment = try @segments.last()
+  if segment.ids.last == @last_id { segment } else { none }
+}
+
+// Where a record goes: in the segment that begins with the id `segment`, at the offset `at`.
+pub data Place { segment: Id, at: Size }
+
+// Gives the next id to a record of `size` bytes. It goes in the open segment if that has room and
+// `may_extend` is true. Otherwise it starts a new one, even if it's larger than the limit.
+pub fn Manifest.append(edit self, size: Size, may_extend: Bool) -> Place {
+  claim @last_id == old @last_id + 1
+  claim every id: Int { @holds(id) == ((old self).holds(id) or id == @last_id) }
+  claim every _, acknowledged in @uploaders { not acknowledged.has(@last_id) }
+  claim identical(@uploaders, old @uploaders)
+  claim result.at == 0 or result.at + size <= @segment_limit
+
+  id = Id(@last_id + 1)
+  if may_extend and @open_segment() is some(open) and size <= @segment_limit - open.size {
+    @segments[@segments.size - 1] = Segment {
+      ids: Span { first: open.ids.first, last: id },
+      size: open.size + size,
+    }
+
+    @last_id = id
+    return Place { segment: open.ids.first, at: open.size }
+  }
+
+  @segments.push(Segment { ids: Span { first: id, last: id }, size })
+  @last_id = id
+  Place { segment: id, at: 0 }
+}
+
+// Adds an uploader, which waits for every record that the spool still holds. The ones that were
+// deleted before it came count as acknowledged. An uploader that's already there is left alone.
+pub fn Manifest.add_uploader(edit self, name: Name) {
+  claim @uploaders.has(name)
+  claim if (old @uploaders).has(name) {
+    identical(self, old self)
+  } else {
+    every id in 1..=@last_id { @uploaders[name].has(id) == not @holds(id) }
+  }
+
+  claim every other: Name {
+    other == name or @uploaders.get(other) == (old @uploaders).get(other)
+  }
+
+  claim @segments == old @segments and @last_id == old @last_id
+
+  if @uploaders.has(name) { return }
+  var held = IdSet.new(), deleted = IdSet.new()
+  held.add_all(@segments.map(segment => segment.ids))
+  if @last_id > 0 {
+    deleted.add_all(held.gaps_in(Span { first: 1, last: @last_id }))
+  }
+
+  @uploaders[name] = deleted
+}
+
+// Records that the uploader has delivered these records. If any doesn't exist yet, none counts.
+pub fn Manifest.acknowledge(edit self, name: Name, spans: [Span]) {
+  claim succeeds == ((old @uploaders).has(name) and spans.all(span => span.last <= old @last_id))
+  claim if fails { identical(self, old self) }
+  claim if succeeds {
+    every id: Int {
+      @uploaders[name].has(id) == ((old @uploaders)[name].has(id) or is_among(spans, id))
+    }
+  }
+
+  claim every other: Name {
+    other == name or @uploaders.get(other) == (old @uploaders).get(other)
+  }
+
+  claim @segments == old @segments and @last_id == old @last_id
+
+  edit acknowledged = @uploaders.get(name) else fail Refusal.unknown_uploader(name)
+  if spans.first_where(span => span.last > @last_id) is some(early) {
+    fail Refusal.unknown_record(early.last)
+  }
+
+  acknowledged.add_all(spans)
+}
+
+// Drops the segments that every uploader is finished with, wherever they are in the series. With no
+// uploaders, nothing has been delivered, so it drops none.
+pub fn Manifest.release_delivered(edit self) {
+  claim every segment in old @segments {
+    @segments.has(segment) == not is_delivered(@uploaders, segment.ids)
+  }
+
+  claim every segment in @segments { (old @segments).has(segment) }
+  claim identical(@uploaders, old @uploaders) and @last_id == old @last_id
+
+  @segments = @segments.filter(segment => not can_release(@uploaders, segment.ids))
+}
+
+spec fn is_delivered(uploaders: Map<Name, IdSet>, records: Span) -> Bool {
+  uploaders.size > 0 and every _, acknowledged in uploaders {
+    every id in records.first..=records.last { acknowledged.has(id) }
+  }
+}
+
+fn can_release(uploaders: Map<Name, IdSet>, records: Span) -> Bool {
+  claim result == is_delivered(uploaders, records)
+
+  not uploaders.is_empty() and uploaders.all((_, acknowledged) => acknowledged.has_all(records))
+}
