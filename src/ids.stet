@@ -9,6 +9,14 @@ pub data Span { first: Id, last: Id } where first <= last
 
 pub fn Span.count(self) -> Size { @last - @first + 1 }
 
+pub Span is Bytes
+
+pub Span is Shown {
+  fn text(self) -> Text {
+    if @first == @last { "{@first}" } else { "{@first}-{@last}" }
+  }
+}
+
 pub spec fn is_among(spans: [Span], id: Int) -> Bool {
   any span in spans { span.first <= id <= span.last }
 }

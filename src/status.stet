@@ -1,0 +1,20 @@
+// The report of what's still waiting.
+import ./ids { Span }
+import ./manifest { Manifest }
+
+pub fn report(manifest: Manifest) -> Text {
+  var text = "{manifest.last_id.with_noun("record", "records")} appended\n"
+  for name, acknowledged in manifest.uploaders {
+    var waiting = List<Span>()
+    if manifest.last_id > 0 {
+      waiting = acknowledged.gaps_in(Span { first: 1, last: manifest.last_id })
+    }
+
+    count = waiting.sum(span => span.count())
+    text.add("uploader {name}: cursor {acknowledged.cursor()}, {count} waiting")
+    if count > 0 { text.add(": {waiting.map(span => span.text()).join(" ")}") }
+    text.add("\n")
+  }
+
+  text
+}
