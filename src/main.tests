@@ -1,5 +1,8 @@
 // These tests run the real main on a simulated machine.
-import server/scenarios { CommandResult, read_file_bytes, remove_file, run_command, write_file }
+import server/scenarios {
+  CommandResult, becomes_true, read_file, read_file_bytes, remove_file, run_command, start_command,
+  write_file,
+}
 
 // Runs a command that has to succeed, and returns its output.
 fn output_of(arguments: Str, input: [u8] = []) -> Text {
@@ -13,6 +16,8 @@ fn perform(arguments: Str, input: [u8] = []) { _ = output_of(arguments, input) }
 fn refusal(exit_code: Int, message: Str) -> CommandResult {
   CommandResult { exit_code, stderr: "spool: {message}\n" }
 }
+
+fn segment_file(first: Int) -> Text { "bus/{first.zero_pad(17)}.seg" }
 
 // Runs a scene on a spool in bus/ that has two uploaders. A segment holds two one-letter records.
 fn with_spool(scene: fn()) {
@@ -65,8 +70,42 @@ test "a damaged manifest is neither believed nor replaced" with scenarios {
 
 test "init doesn't disown the segments of a lost manifest" with scenarios {
   with_spool(() => {
-    write_file("bus/00000000000000001.seg", "records")
+    perform("append bus", "a\n")
     remove_file("bus/spool.manifest")
     expect run_command("init bus") == refusal(3, "that folder has segments but no manifest")
+  })
+}
+
+test "records are numbered in order, and a full segment is followed by a new one" with scenarios {
+  with_spool(() => {
+    expect output_of("append bus", "a\n") == "1\n"
+    expect output_of("append bus", "") == ""
+    expect output_of("append bus", "b\nc\n") == "2\n3\n"
+    expect read_file(segment_file(1))?.lines().size == 2
+    expect output_of("status bus") == """
+      3 records appended
+      uploader city: cursor 0, 3 waiting: 1-3
+      uploader depot: cursor 0, 3 waiting: 1-3
+      segment 1-2: 26 bytes, kept for city depot
+      segment 3: 13 bytes, kept for city depot
+
+      """
+  })
+}
+
+test "a line is confirmed as soon as it's whole, and half of one never is" with scenarios {
+  with_spool(() => {
+    producer = start_command("append bus")
+    producer.type_text("a\nb")
+    expect becomes_true(1s, () => producer.stdout() == "1\n")
+
+    // A waiting producer doesn't hold the lock.
+    expect output_of("append bus", "other\n") == "2\n"
+    producer.type_text("b\nhal")
+    producer.close_input()
+    expect producer.wait_for_exit(1s) == 1
+    expect producer.stdout() == "1\n3\n"
+    expect producer.stderr() == "spool: the last line has no line feed, so it wasn't stored\n"
+    expect output_of("status bus").starts_with("3 records")
   })
 }

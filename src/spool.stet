@@ -1,11 +1,14 @@
 // The storage engine. A spool is a folder that has a manifest and a series of segment files.
 //
 // Replacing the manifest is the only way that anything takes effect, and it's atomic. So each
-// change happens completely or not at all, and a crash leaves nothing that needs repair.
+// change happens completely or not at all, and a crash leaves nothing that needs repair. Records
+// are synced before the manifest lists them, and bytes that it doesn't list are never read.
 import bytes
 import crc
 import io
-import ./manifest { Manifest, Name, SegmentLimit }
+import ./ids { Id, Span }
+import ./manifest { Manifest, Name, Place, Segment, SegmentLimit }
+import ./records
 
 pub type Problem = no_spool | damaged_manifest | lost_manifest | other_limit(SegmentLimit)
 
@@ -34,6 +37,54 @@ pub fn Spool.add_uploader(self, name: Name) {
   manifest.add_uploader(name)
   @save(manifest)
 }
+
+// Stores all of the payloads or none, and returns their ids once they would survive a power cut.
+// If it fails while saving the manifest, they may have been stored.
+pub fn Spool.append(self, payloads: [[u8]]) -> Span {
+  require not payloads.is_empty(), payloads.all(payload => not payload.has('\n'))
+
+  _lock = @lock()
+  var manifest = @load(), pieces = List<Piece>()
+  first = manifest.last_id + 1
+  is_open = manifest.open_segment() is some(segment) and @ends_cleanly(segment)
+  for index, payload in payloads {
+    line = records.encode(first + index, payload)
+    place = manifest.append(line.size, may_extend: is_open or index > 0)
+    if index == 0 or place.at == 0 { pieces.push(Piece { place, lines: [] }) }
+    pieces[pieces.size - 1].lines.extend(line)
+  }
+
+  for piece in pieces { @write(piece) }
+  @save(manifest)
+  Span { first, last: manifest.last_id }
+}
+
+// The part of a batch that goes in one segment.
+data Piece { place: Place, lines: List<u8> }
+
+fn Spool.write(self, piece: Piece) {
+  file = io.open_to_write(@segment_path(piece.place.segment), create: piece.place.at == 0)
+
+  // Writing over what an interrupted append left isn't enough. If its sync failed, those blocks may
+  // never reach the disk until they've been cut off.
+  file.resize(piece.place.at)
+  file.write_at(piece.place.at, piece.lines)
+  file.sync()
+}
+
+// Returns false if the file has lost its last line feed, which would spoil the next record too.
+fn Spool.ends_cleanly(self, segment: Segment) -> Bool {
+  file = @open(segment) else return false
+  file.read_exact(segment.size - 1, 1) is some(['\n'])
+}
+
+// Returns none if the file is missing.
+fn Spool.open(self, segment: Segment) -> io.File? {
+  io.open(@segment_path(segment.ids.first)) catch io.Error { reason: :missing, .. } { return none }
+}
+
+// A segment is named for its first record, with enough digits that the names sort in order.
+fn Spool.segment_path(self, first: Id) -> Path { "{@folder}/{first.zero_pad(17)}.seg" }
 
 // Changes take turns. Readers don't need the lock.
 fn Spool.lock(self) -> io.Lock {

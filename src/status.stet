@@ -16,5 +16,14 @@ pub fn report(manifest: Manifest) -> Text {
     text.add("\n")
   }
 
+  for segment in manifest.segments {
+    holders = manifest.uploaders.filter_map((name, acknowledged) => {
+      if acknowledged.has_all(segment.ids) { none } else { copy name }
+    })
+
+    kept_for = if holders.is_empty() { "the first uploader" } else { holders.join(" ") }
+    text.add("segment {segment.ids}: {segment.size} bytes, kept for {kept_for}\n")
+  }
+
   text
 }
