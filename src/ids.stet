@@ -17,18 +17,28 @@ pub Span is Shown {
   }
 }
 
+pub fn list_text(spans: [Span]) -> Text { spans.map(span => span.text()).join(" ") }
+
 pub spec fn is_among(spans: [Span], id: Int) -> Bool {
   any span in spans { span.first <= id <= span.last }
 }
 
 // A set is kept as runs of consecutive ids, so its size depends only on how many gaps it has.
-pub type IdSet { runs: List<Span> = [] }
+pub type IdSet { pub readonly runs: List<Span> = [] }
   // The runs are in order, with a gap between each and the next.
   claim every i in 1..@runs.size { @runs[i - 1].last + 1 < @runs[i].first }
 
 pub IdSet is Bytes
 
 pub fn IdSet.new() -> IdSet { IdSet {} }
+
+pub fn IdSet.of(spans: [Span]) -> IdSet {
+  claim every id: Int { result.has(id) == is_among(spans, id) }
+
+  var set = IdSet.new()
+  set.add_all(spans)
+  set
+}
 
 pub spec fn IdSet.has(self, id: Int) -> Bool { is_among(@runs, id) }
 

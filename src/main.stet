@@ -1,20 +1,27 @@
 // The command that drives a spool. README.md describes it.
 import cli
 import io
-import ./ids { Span }
-import ./manifest { Name, SegmentLimit }
+import system
+import ./ids { IdSet, Span, list_text }
+import ./manifest { Name, Refusal, SegmentLimit }
 import ./spool { Problem, Spool }
 import ./status
 
 // Queues records on disk until every uploader has acknowledged them.
 type Command =
-  | init(dir: cli.File, InitOptions)    // make a spool
+  | init(dir: cli.File, InitOptions)  // make a spool
   | add(dir: cli.File, uploader: Name)  // add an uploader, which starts at the oldest record held
-  | append(dir: cli.File)               // store each line of standard input, and print its id
-  | status(dir: cli.File)               // show what is still waiting
+  | append(dir: cli.File)  // store each line of standard input, and print its id
+  | read(dir: cli.File, uploader: Name, ReadOptions)  // print what it hasn't acknowledged
+  | status(dir: cli.File)  // show what is still waiting
 
 data InitOptions {
   segment_bytes: SegmentLimit = 1_048_576,  // start a new segment at this size
+}
+
+data ReadOptions {
+  limit: Size?,     // print at most this many records
+  after: Size = 0,  // leave out the records up to this id
 }
 
 Command is cli.Cli
@@ -30,6 +37,7 @@ fn run(command: Command) {
     :init(dir, options) => Spool(dir.path()).create(options.segment_bytes)
     :add(dir, uploader) => Spool(dir.path()).add_uploader(uploader)
     :append(dir) => append_input(Spool(dir.path()))
+    :read(dir, uploader, options) => print_waiting(Spool(dir.path()), uploader, options)
     :status(dir) => io.write_stdout(status.report(Spool(dir.path()).load()))
   }
 }
@@ -62,6 +70,19 @@ fn confirm(stored: Span) {
   io.write_stdout(text)
 }
 
+type DamagedRecords { ids: IdSet }
+
+fn print_waiting(spool: Spool, uploader: Name, options: ReadOptions) {
+  var damaged = IdSet.new()
+  io.with_stdout(add => {
+    damaged = spool.read_waiting(uploader, options.after, options.limit, (id, payload) => {
+      add(concat(["{id}\t", payload, "\n"]))
+    })
+  })
+
+  if not damaged.runs.is_empty() { fail DamagedRecords { ids: damaged } }
+}
+
 fn stop(exit: Exit, message: LogLine) -> u8 { io.report(exit.code, "spool: {message}") }
 
 fn main() -> u8 {
@@ -72,6 +93,10 @@ fn main() -> u8 {
       Problem(:other_limit(size)) => stop(:refused, "that spool already has {size}-byte segments")
       Problem(:lost_manifest) => stop(:damaged, "that folder has segments but no manifest")
       Problem(:damaged_manifest) => stop(:damaged, "the manifest is damaged")
+      Refusal(:unknown_uploader(name)) => stop(:refused, "there's no uploader named {name}")
+      Refusal(:unknown_record(id)) => stop(:refused, "there's no record {id} yet")
+      DamagedRecords(damaged) =>
+        stop(:damaged, "damaged records: {system.unquoted_line(list_text(damaged.ids.runs))}")
       UnfinishedLine(_) => stop(:refused, "the last line has no line feed, so it wasn't stored")
       io.Error(reason) => stop(:io_failed, "{reason}")
     }

@@ -3,6 +3,7 @@ import server/scenarios {
   CommandResult, becomes_true, read_file, read_file_bytes, remove_file, run_command, start_command,
   write_file,
 }
+import ./records
 
 // Runs a command that has to succeed, and returns its output.
 fn output_of(arguments: Str, input: [u8] = []) -> Text {
@@ -107,5 +108,60 @@ test "a line is confirmed as soon as it's whole, and half of one never is" with 
     expect producer.stdout() == "1\n3\n"
     expect producer.stderr() == "spool: the last line has no line feed, so it wasn't stored\n"
     expect output_of("status bus").starts_with("3 records")
+  })
+}
+
+test "a read gives the records as they came, and uses none up" with scenarios {
+  with_spool(() => {
+    perform("append bus", "a\n\n  b\tc\r\nmuch longer than one whole segment\né\n")
+    for _ in 0..2 {
+      expect output_of("read bus city")
+        == "1\ta\n2\t\n3\t  b\tc\r\n4\tmuch longer than one whole segment\n5\té\n"
+    }
+
+    expect output_of("read bus city --limit 1") == "1\ta\n"
+    expect output_of("read bus city --limit 0") == ""
+    expect output_of("read bus city --after 1 --limit 2") == "2\t\n3\t  b\tc\r\n"
+    expect output_of("read bus city --after 5") == ""
+    expect run_command("read bus tram") == refusal(1, "there's no uploader named tram")
+  })
+}
+
+test "what an interrupted append left is never handed out, even if it's whole" with scenarios {
+  with_spool(() => {
+    perform("append bus", "a\n")
+    write_file(segment_file(1), records.encode(1, "a") + records.encode(2, "x"))
+    write_file(segment_file(3), records.encode(3, "y") + records.encode(4, "z")[..5])
+    expect output_of("read bus city") == "1\ta\n"
+
+    expect output_of("append bus", "b\nc\n") == "2\n3\n"
+    expect output_of("read bus city") == "1\ta\n2\tb\n3\tc\n"
+  })
+}
+
+test "damaged records are named, and the others are still handed out" with scenarios {
+  with_spool(() => {
+    perform("append bus", "a\nb\nc\nd\ne\nf\n")
+    saved = read_file(segment_file(1)) else panic("the append made this segment")
+    write_file(segment_file(1), saved.replace("\ta", "\tA"))
+    remove_file(segment_file(3))
+    expect run_command("read bus city")
+      == CommandResult { ..refusal(3, "damaged records: 1 3-4"), stdout: "2\tb\n5\te\n6\tf\n" }
+  })
+}
+
+test "damage to the open segment doesn't stop or spoil the next record" with scenarios {
+  with_spool(() => {
+    perform("append bus", "a\n")
+    line = records.encode(1, "a")
+    match each(0..3) {
+      0 => remove_file(segment_file(1))
+      1 => write_file(segment_file(1), line[..4])
+      else => write_file(segment_file(1), concat([line[..line.size - 1], "?"]))
+    }
+
+    expect output_of("append bus", "b\n") == "2\n"
+    expect run_command("read bus city")
+      == CommandResult { ..refusal(3, "damaged records: 1"), stdout: "2\tb\n" }
   })
 }

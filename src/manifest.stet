@@ -109,8 +109,8 @@ pub fn Manifest.add_uploader(edit self, name: Name) {
   claim @segments == old @segments and @last_id == old @last_id
 
   if @uploaders.has(name) { return }
-  var held = IdSet.new(), deleted = IdSet.new()
-  held.add_all(@segments.map(segment => segment.ids))
+  held = IdSet.of(@segments.map(segment => segment.ids))
+  var deleted = IdSet.new()
   if @last_id > 0 {
     deleted.add_all(held.gaps_in(Span { first: 1, last: @last_id }))
   }

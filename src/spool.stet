@@ -6,8 +6,8 @@
 import bytes
 import crc
 import io
-import ./ids { Id, Span }
-import ./manifest { Manifest, Name, Place, Segment, SegmentLimit }
+import ./ids { Id, IdSet, Span }
+import ./manifest { Manifest, Name, Place, Refusal, Segment, SegmentLimit }
 import ./records
 
 pub type Problem = no_spool | damaged_manifest | lost_manifest | other_limit(SegmentLimit)
@@ -76,6 +76,64 @@ fn Spool.write(self, piece: Piece) {
 fn Spool.ends_cleanly(self, segment: Segment) -> Bool {
   file = @open(segment) else return false
   file.read_exact(segment.size - 1, 1) is some(['\n'])
+}
+
+// Calls `hand_out` with each record that the uploader is waiting for, in order, starting past the
+// id `after` and stopping at `limit` records. Returns the ids that it passed over because they're
+// damaged. It takes no lock, so a slow uploader holds nobody up.
+pub fn Spool.read_waiting<E>(
+  self,
+  name: Name,
+  after: Size,
+  limit: Size?,
+  hand_out: fn(Id, [u8]) fails E,
+) -> IdSet {
+  manifest = @load()
+  acknowledged = manifest.uploaders.get(name) else fail Refusal.unknown_uploader(name)
+  var count = 0, damaged = List<Span>()
+  for segment in manifest.segments {
+    if count == limit { break }
+    if segment.ids.last <= after { continue }
+    waiting = acknowledged.gaps_in(Span {
+      first: max(segment.ids.first, after + 1),
+      last: segment.ids.last,
+    })
+
+    if waiting.is_empty() { continue }
+
+    contents = @contents(segment) else {
+      // Unless it was acknowledged and deleted while we were reading, it has been lost.
+      if @load().segments.any(kept => kept.ids.first == segment.ids.first) {
+        damaged.extend(waiting)
+      }
+
+      continue
+    }
+
+    payloads = records.payloads(contents, segment.ids)
+    for span in waiting {
+      for id in span.first..=span.last {
+        if count == limit { break }
+        if payloads[id - segment.ids.first] is some(payload) {
+          hand_out(id, payload)
+          count += 1
+        } else {
+          damaged.push(Span { first: id, last: id })
+        }
+      }
+    }
+  }
+
+  IdSet.of(damaged)
+}
+
+// Returns as many of the segment's confirmed bytes as its file has, or none if it's missing.
+fn Spool.contents(self, segment: Segment) -> List<u8>? {
+  file = try @open(segment)
+  var contents = List.filled(segment.size, u8(0))
+  size = file.read_at(0, edit contents)
+  contents.truncate(size)
+  contents
 }
 
 // Returns none if the file is missing.

@@ -1,5 +1,5 @@
 // The report of what's still waiting.
-import ./ids { Span }
+import ./ids { Span, list_text }
 import ./manifest { Manifest }
 
 pub fn report(manifest: Manifest) -> Text {
@@ -12,7 +12,7 @@ pub fn report(manifest: Manifest) -> Text {
 
     count = waiting.sum(span => span.count())
     text.add("uploader {name}: cursor {acknowledged.cursor()}, {count} waiting")
-    if count > 0 { text.add(": {waiting.map(span => span.text()).join(" ")}") }
+    if count > 0 { text.add(": {list_text(waiting)}") }
     text.add("\n")
   }
 
