@@ -17,6 +17,18 @@ pub Span is Shown {
   }
 }
 
+// Reads "7" or "7-12".
+pub Span is FromText {
+  misfit = "must be a record's id, or a range such as 7-12"
+
+  fn read(text: Str) -> Span? {
+    (from, to) = text.cut('-')
+    first = try Id.of(try from.parse_digits(10))
+    last = try Id.of(try (to else from).parse_digits(10))
+    if first <= last { Span { first, last } } else { none }
+  }
+}
+
 pub fn list_text(spans: [Span]) -> Text { spans.map(span => span.text()).join(" ") }
 
 pub spec fn is_among(spans: [Span], id: Int) -> Bool {

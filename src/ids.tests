@@ -53,3 +53,10 @@ test "an IdSet agrees with a plain Set" (
     expect in_gaps == missing
   }
 }
+
+test "a span reads back from its text" (written: Span) {
+  expect Span.read(written.text()) == written
+}
+
+expect Span.read(each("", "0", "0-3", "3-2", "3-", "-3", "1-2-3", "+1", "99999999999999999999"))
+  is none

@@ -13,7 +13,10 @@ type Command =
   | add(dir: cli.File, uploader: Name)  // add an uploader, which starts at the oldest record held
   | append(dir: cli.File)  // store each line of standard input, and print its id
   | read(dir: cli.File, uploader: Name, ReadOptions)  // print what it hasn't acknowledged
+  | ack(dir: cli.File, uploader: Name, ids: Spans)  // acknowledge records, as in 3 7-12
   | status(dir: cli.File)  // show what is still waiting
+
+type Spans = List<Span> where it.size > 0
 
 data InitOptions {
   segment_bytes: SegmentLimit = 1_048_576,  // start a new segment at this size
@@ -38,6 +41,7 @@ fn run(command: Command) {
     :add(dir, uploader) => Spool(dir.path()).add_uploader(uploader)
     :append(dir) => append_input(Spool(dir.path()))
     :read(dir, uploader, options) => print_waiting(Spool(dir.path()), uploader, options)
+    :ack(dir, uploader, ids) => Spool(dir.path()).acknowledge(uploader, ids)
     :status(dir) => io.write_stdout(status.report(Spool(dir.path()).load()))
   }
 }

@@ -1,7 +1,7 @@
 // These tests run the real main on a simulated machine.
 import server/scenarios {
-  CommandResult, becomes_true, read_file, read_file_bytes, remove_file, run_command, start_command,
-  write_file,
+  CommandResult, becomes_true, main_host, read_file, read_file_bytes, remove_file, run_command,
+  start_command, write_file,
 }
 import ./records
 
@@ -19,6 +19,12 @@ fn refusal(exit_code: Int, message: Str) -> CommandResult {
 }
 
 fn segment_file(first: Int) -> Text { "bus/{first.zero_pad(17)}.seg" }
+
+// Returns the first id of each segment file that exists.
+fn segment_files() -> List<Int> {
+  names = main_host().run_function(() => io.list_names("bus"))
+  names.filter_map(name => (try name.strip_suffix(".seg")).to_int())
+}
 
 // Runs a scene on a spool in bus/ that has two uploaders. A segment holds two one-letter records.
 fn with_spool(scene: fn()) {
@@ -163,5 +169,52 @@ test "damage to the open segment doesn't stop or spoil the next record" with sce
     expect output_of("append bus", "b\n") == "2\n"
     expect run_command("read bus city")
       == CommandResult { ..refusal(3, "damaged records: 1"), stdout: "2\tb\n" }
+  })
+}
+
+test "one skipped record holds back the cursor and keeps its segment" with scenarios {
+  with_spool(() => {
+    perform("append bus", "a\nb\nc\nd\ne\nf\n")
+    perform("ack bus city 1-6")
+    expect segment_files() == [1, 3, 5]
+
+    perform("ack bus depot 6 4-5 2 1 2")
+    expect segment_files() == [3]
+    expect output_of("read bus depot") == "3\tc\n"
+    expect output_of("status bus") == """
+      6 records appended
+      uploader city: cursor 6, 0 waiting
+      uploader depot: cursor 2, 1 waiting: 3
+      segment 3-4: 26 bytes, kept for depot
+
+      """
+
+    perform("ack bus depot 3")
+    perform("ack bus depot 3")
+    expect segment_files().is_empty()
+    expect output_of("status bus").contains("depot: cursor 6, 0 waiting")
+
+    // Ids aren't used again, so a late acknowledgment can't hit a new record.
+    expect output_of("append bus", "g\n") == "7\n"
+  })
+}
+
+test "a wrong acknowledgment is refused whole" with scenarios {
+  with_spool(() => {
+    perform("append bus", "a\n")
+    expect run_command("ack bus city 1 2") == refusal(1, "there's no record 2 yet")
+    expect run_command("ack bus tram 1") == refusal(1, "there's no uploader named tram")
+    for ids in ["", "1 0", "1 x", "2-1"] { expect run_command("ack bus city {ids}").exit_code == 2 }
+    expect output_of("read bus city") == "1\ta\n"
+  })
+}
+
+test "a change clears away a crash's segments, and leaves other files alone" with scenarios {
+  with_spool(() => {
+    write_file(segment_file(9), "half a rec")
+    write_file("bus/notes.seg", "mine")
+    perform("append bus", "a\n")
+    expect segment_files() == [1]
+    expect read_file("bus/notes.seg") == "mine"
   })
 }

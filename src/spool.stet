@@ -23,7 +23,7 @@ pub fn Spool.create(self, segment_limit: SegmentLimit) {
   _lock = @lock()
   manifest = @load() catch Problem.no_spool {
     // A new manifest would disown these segments.
-    if io.list_names(@folder).any(name => name.ends_with(".seg")) { fail Problem.lost_manifest }
+    if not @segments_on_disk().is_empty() { fail Problem.lost_manifest }
     Manifest.new(segment_limit)
   }
 
@@ -32,10 +32,42 @@ pub fn Spool.create(self, segment_limit: SegmentLimit) {
 }
 
 pub fn Spool.add_uploader(self, name: Name) {
+  @change((edit manifest) => manifest.add_uploader(name))
+}
+
+// Returns once the acknowledgments would survive a power cut.
+pub fn Spool.acknowledge(self, name: Name, spans: [Span]) {
+  @change((edit manifest) => manifest.acknowledge(name, spans))
+}
+
+// Every change to an existing spool goes through here.
+fn Spool.change<T, E>(self, apply: fn(edit Manifest) -> T fails E) -> T {
   _lock = @lock()
   var manifest = @load()
-  manifest.add_uploader(name)
+  @sweep(manifest)  // After a crash, this may free the space that the change needs.
+
+  outcome = apply(edit manifest)
+  manifest.release_delivered()
   @save(manifest)
+  @sweep(manifest)
+  outcome
+}
+
+// Deletes the segments that a saved manifest doesn't list. Each was either released, or begun by an
+// append that never finished.
+fn Spool.sweep(self, manifest: Manifest) {
+  listed = Set.of(manifest.segments.map(segment => segment.ids.first))
+  for first in @segments_on_disk() {
+    if not listed.has(first) { @delete_segment(first) }
+  }
+}
+
+// If a power cut brings the file back, the next sweep deletes it again.
+fn Spool.delete_segment(self, first: Id) { io.remove(@segment_path(first), durable: false) }
+
+fn Spool.segments_on_disk(self) -> List<Id> {
+  io.list_names(@folder)
+    .filter_map(name => Id.of(try (try name.strip_suffix(".seg")).parse_digits(10)))
 }
 
 // Stores all of the payloads or none, and returns their ids once they would survive a power cut.
@@ -43,8 +75,11 @@ pub fn Spool.add_uploader(self, name: Name) {
 pub fn Spool.append(self, payloads: [[u8]]) -> Span {
   require not payloads.is_empty(), payloads.all(payload => not payload.has('\n'))
 
-  _lock = @lock()
-  var manifest = @load(), pieces = List<Piece>()
+  @change((edit manifest) => @write_records(edit manifest, payloads))
+}
+
+fn Spool.write_records(self, edit manifest: Manifest, payloads: [[u8]]) -> Span {
+  var pieces = List<Piece>()
   first = manifest.last_id + 1
   is_open = manifest.open_segment() is some(segment) and @ends_cleanly(segment)
   for index, payload in payloads {
@@ -55,7 +90,6 @@ pub fn Spool.append(self, payloads: [[u8]]) -> Span {
   }
 
   for piece in pieces { @write(piece) }
-  @save(manifest)
   Span { first, last: manifest.last_id }
 }
 

@@ -20,8 +20,17 @@ expect_text() {
 
 expect_exit 0 "$PROGRAM" init bus --segment-bytes 100
 expect_exit 0 "$PROGRAM" add bus city
+printf 'a\n\377\000b\nc\n' > in
+expect_exit 0 "$PROGRAM" append bus < in
+expect_exit 0 "$PROGRAM" read bus city
+cut -f2- out | cmp - in
+
+expect_exit 0 "$PROGRAM" ack bus city 3 1
 expect_exit 0 "$PROGRAM" status bus
-expect_text out 'uploader city: cursor 0, 0 waiting'
+expect_text out 'uploader city: cursor 1, 1 waiting: 2'
+test -e bus/00000000000000001.seg
+expect_exit 0 "$PROGRAM" ack bus city 2
+test ! -e bus/00000000000000001.seg
 
 expect_exit 1 "$PROGRAM" status tram
 expect_text err 'no spool'
