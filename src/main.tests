@@ -1,7 +1,9 @@
 // These tests run the real main on a simulated machine.
+import sim
+import tasks
 import server/scenarios {
-  CommandResult, becomes_true, main_host, read_file, read_file_bytes, remove_file, run_command,
-  start_command, write_file,
+  CommandResult, becomes_true, check_all_or_nothing, check_concurrent, power_loss, main_host,
+  read_file, read_file_bytes, remove_file, run_command, start_command, write_file,
 }
 import ./records
 
@@ -217,4 +219,128 @@ test "a change clears away a crash's segments, and leaves other files alone" wit
     expect segment_files() == [1]
     expect read_file("bus/notes.seg") == "mine"
   })
+}
+
+// Crashes and races
+
+// Segments 1-2 and 3-4 are full, and 5 has room. Only depot is still waiting for 1 and 4.
+fn with_backlog(scene: fn()) {
+  with_spool(() => {
+    perform("append bus", "a\nb\nc\nd\ne\n")
+    perform("ack bus city 1-4")
+    perform("ack bus depot 2-3")
+    scene()
+  })
+}
+
+const views: List<Text> = ["status bus", "read bus city", "read bus depot"]
+
+table Change | arguments: Str      | input: Str {
+  extend     | "append bus"        | "f\n"
+  roll_over  | "append bus"        | "f\ng\nh\ni\n"
+  ack_ahead  | "ack bus depot 5"   | ""
+  release    | "ack bus depot 1 4" | ""
+  join       | "add bus tram"      | ""
+}
+
+test "whatever fails, a change is made completely or not at all" with scenarios {
+  set_time_limit(120s)
+  change = each(Change.all)
+  with_backlog(() => check_all_or_nothing(change.arguments, input: change.input, reads: views))
+}
+
+test "whatever fails, init can be run again" with scenarios {
+  scenarios.run(main, autostart: false, () => check_all_or_nothing("init bus", reads: [
+    "status bus",
+  ]))
+}
+
+test "two changes at once act as if one ran after the other" with scenarios {
+  set_time_limit(120s)
+  first = each(Change.all)
+  second = each(Change.all)
+  with_backlog(() => {
+    check_concurrent(
+      first.arguments,
+      second.arguments,
+      reads: views,
+      first_input: first.input,
+      second_input: second.input,
+    )
+  })
+}
+
+test "a record that was confirmed or handed out survives a power cut" with scenarios {
+  set_time_limit(120s)
+  with_backlog(() => {
+    appended = simulate(() => run_command("append bus", input: "f\ng\n"))
+    seen = output_of("read bus city")
+    expect seen == "5\te\n6\tf\n7\tg\n" or (seen == "5\te\n" and appended.stdout == "")
+    power_loss()
+    expect output_of("read bus city") == seen
+
+    // A different record takes the place of whatever was left, and lasts too.
+    id = output_of("append bus", "x\n").trim()
+    power_loss()
+    expect output_of("read bus city") == "{seen}{id}\tx\n"
+  })
+}
+
+test "a crash in an acknowledgment loses no record, and no earlier acknowledgment" with scenarios {
+  set_time_limit(120s)
+  with_backlog(() => {
+    acknowledged = simulate(() => run_command("ack bus depot 4"))
+    power_loss()
+    waiting = output_of("read bus depot")
+    expect waiting == "1\ta\n5\te\n"
+      or (waiting == "1\ta\n4\td\n5\te\n" and acknowledged.exit_code != 0)
+  })
+}
+
+test "a segment that's deleted during a read isn't reported as damaged" with scenarios {
+  with_backlog(() => {
+    operation = each(1..=30)
+    (reading, acknowledged) = sim.pause_at_file_operation(
+      operation,
+      1m,
+      () => output_of("read bus depot"),
+      _ => perform("ack bus depot 4"),
+    )
+
+    if operation == 30 { expect acknowledged is none }  // So no operation was left out.
+    expect reading is "1\ta\n4\td\n5\te\n" | "1\ta\n5\te\n"
+  })
+}
+
+test "producers and uploaders that work at once deliver everything" with scenarios {
+  set_time_limit(120s)
+  with_spool(() => {
+    delivered = simulate(only: [], () => tasks.map_index(4, worker => {
+      if worker < 2 {
+        produce(worker)
+      } else {
+        upload(if worker == 2 { "city" } else { "depot" })
+      }
+    }))
+
+    confirmed = (delivered[0] + delivered[1]).sorted()
+    expect confirmed.size == 4
+    expect delivered[2] + upload("city") == confirmed
+    expect delivered[3] + upload("depot") == confirmed
+    expect segment_files().is_empty()
+  })
+}
+
+// Appends two records, and returns them as a read would print them.
+fn produce(worker: Int) -> List<Text> {
+  List
+    .filled_by(2, index => "{worker}{index}")
+    .map(record => { "{output_of("append bus", "{record}\n").trim()}\t{record}" })
+}
+
+// Reads and acknowledges all that's waiting, and returns it.
+fn upload(name: Str) -> List<Text> {
+  lines = output_of("read bus {name}").lines().map(line => Text(line))
+  for line in lines { perform("ack bus {name} {line.cut('\t').0}") }
+  lines
 }
