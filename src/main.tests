@@ -344,3 +344,52 @@ fn upload(name: Str) -> List<Text> {
   for line in lines { perform("ack bus {name} {line.cut('\t').0}") }
   lines
 }
+
+// A full disk
+
+fn set_free_bytes(size: Int) {
+  main_host().edit_disk(disk => { disk.free_bytes = size })
+}
+
+test "a disk that something else has filled refuses records, but still drains" with scenarios {
+  with_backlog(() => {
+    set_free_bytes(0)
+    refused = run_command("append bus", input: "f\n")
+    expect refused.exit_code == 4 and refused.stdout == ""
+    expect output_of("read bus depot") == "1\ta\n4\td\n5\te\n"
+
+    perform("ack bus depot 1 4-5")
+    perform("ack bus city 5")
+    expect segment_files().is_empty()
+    expect output_of("append bus", "f\n") == "6\n"
+  })
+}
+
+test "appends can't take the room that acknowledgments need" with scenarios {
+  with_spool(() => {
+    record = "{"x".repeat(each(1, 700, 5000))}\n"
+    set_free_bytes(record.size * 5 + 100)
+    var count = 0
+    while run_command("append bus", input: record).exit_code == 0 { count += 1 }
+    expect 2 <= count < 20
+    expect output_of("read bus city").lines().size == count
+
+    for id in reverse 1..=count {
+      perform("ack bus city {id}")
+      _ = run_command("append bus", input: "y".repeat(300_000) + "\n")
+      perform("ack bus depot {id}")
+    }
+
+    expect segment_files().is_empty()
+    expect output_of("append bus", record) == "{count + 1}\n"
+  })
+}
+
+test "a crash on a full disk doesn't stop it from draining" with scenarios {
+  with_backlog(() => {
+    set_free_bytes(0)
+    _ = simulate(only: [:crash], () => run_command("ack bus depot 1 4"))
+    perform("ack bus depot 1 4")
+    expect segment_files() == [5]
+  })
+}

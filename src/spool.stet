@@ -48,10 +48,31 @@ fn Spool.change<T, E>(self, apply: fn(edit Manifest) -> T fails E) -> T {
 
   outcome = apply(edit manifest)
   manifest.release_delivered()
-  @save(manifest)
+  @save(manifest) catch io.Error { reason: :full, .. } {
+    @give_up_reserve()
+    @save(manifest)
+  }
+
   @sweep(manifest)
+
+  // The change is saved either way. Without a reserve, it's the next append that's refused.
+  @keep_reserve(manifest) catch io.Error { reason: :full, .. } {}
   outcome
 }
+
+const reserve_step = 131_072
+
+// Only an acknowledgment frees space, and it needs room for a new manifest first. So that a full
+// disk can still drain, a file of zeros holds that room, with at least one step to spare.
+fn Spool.keep_reserve(self, manifest: Manifest) {
+  size = (bytes.encode(manifest).size + reserve_step).round_up(reserve_step)
+  if io.stat(@reserve_path()) is some(reserve) and reserve.size >= size { return }
+  io.save(@reserve_path(), List.filled(size, u8(0)))
+}
+
+fn Spool.give_up_reserve(self) { io.remove(@reserve_path()) }
+
+fn Spool.reserve_path(self) -> Path { "{@folder}/spool.reserve" }
 
 // Deletes the segments that a saved manifest doesn't list. Each was either released, or begun by an
 // append that never finished.
@@ -75,7 +96,10 @@ fn Spool.segments_on_disk(self) -> List<Id> {
 pub fn Spool.append(self, payloads: [[u8]]) -> Span {
   require not payloads.is_empty(), payloads.all(payload => not payload.has('\n'))
 
-  @change((edit manifest) => @write_records(edit manifest, payloads))
+  @change((edit manifest) => {
+    @keep_reserve(manifest)
+    @write_records(edit manifest, payloads)
+  })
 }
 
 fn Spool.write_records(self, edit manifest: Manifest, payloads: [[u8]]) -> Span {
