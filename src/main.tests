@@ -393,3 +393,80 @@ test "a crash on a full disk doesn't stop it from draining" with scenarios {
     expect segment_files() == [5]
   })
 }
+
+// A model, written from the spec and README.md
+
+type Uploader = city | depot | tram
+type SmallId = Int where 1 <= it <= 9
+type BatchSize = Int where 1 <= it <= 3
+type Step = append(BatchSize) | add(Uploader) | ack(Uploader, SmallId, SmallId) | power_cut
+type Steps = List<Step> where it.size <= 25
+
+// Each segment is a list of its ids, and each uploader has a list of the ids that it's waiting for.
+type Model {
+  last_id: Int = 0,
+  segments: List<List<Int>> = [],
+  waiting: Map<Text, List<Int>> = Map(),
+}
+
+fn Model.append(edit self) {
+  @last_id += 1
+  if edit @segments.last() is some(segment) and segment == [@last_id - 1] {
+    segment.push(@last_id)
+  } else {
+    @segments.push([@last_id])
+  }
+
+  for _, edit ids in @waiting { ids.push(@last_id) }
+}
+
+fn Model.take_step(edit self, step: Step) {
+  match step {
+    :append(count) => for _ in 0..count { @append() }
+    :add(uploader) => _ = @waiting.get_or_insert(uploader.name, @segments.flat_map(ids => copy ids))
+    :ack(uploader, a, b) => {
+      edit ids = @waiting.get(uploader.name) else return
+      if max(a, b) > @last_id { return }
+      ids.retain(id => id < min(a, b) or id > max(a, b))
+      @segments.retain(segment => segment.any(id => @waiting.any((_, wanted) => wanted.has(id))))
+    }
+    :power_cut => {}
+  }
+}
+
+fn letter(id: Int) -> Text { "{Char(u8('a' + id % 26))}" }
+
+fn take_real_step(step: Step, last_id: Int) {
+  match step {
+    :append(count) => {
+      perform("append bus", List.filled_by(count, i => "{letter(last_id + 1 + i)}\n").join(""))
+    }
+    :add(uploader) => perform("add bus {uploader.name}")
+    :ack(uploader, a, b) => _ = run_command("ack bus {uploader.name} {min(a, b)}-{max(a, b)}")
+    :power_cut => power_loss()
+  }
+}
+
+test "the command agrees with a simple model" (steps: Steps) with scenarios {
+  set_time_limit(120s)
+  scenarios.run(main, autostart: false, () => {
+    perform("init bus --segment-bytes 30")
+    var model = Model {}
+    for step in steps {
+      take_real_step(step, model.last_id)
+      model.take_step(step)
+
+      report = output_of("status bus")
+      for name, ids in model.waiting {
+        cursor = (ids.first() else model.last_id + 1) - 1
+        expect report.contains("uploader {name}: cursor {cursor}, {ids.size} waiting")
+        expect output_of("read bus {name}") == ids.map(id => "{id}\t{letter(id)}\n").join("")
+      }
+
+      // A power cut may bring back a finished segment's file until the next change.
+      kept = model.segments.map(ids => ids[0])
+      expect kept.all(first => segment_files().has(first))
+      if step is :append(_) | :add(_) { expect segment_files() == kept }
+    }
+  })
+}
