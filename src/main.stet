@@ -7,6 +7,11 @@ import ./manifest { Name, Refusal, SegmentLimit }
 import ./spool { Problem, Spool }
 import ./status
 
+// Only a sweep deletes segments, and only a change sweeps.
+claim never uses io.remove except [Spool.delete_segment, Spool.give_up_reserve]
+claim never uses Spool.delete_segment except [Spool.sweep]
+claim never uses Spool.sweep except [Spool.change]
+
 // Queues records on disk until every uploader has acknowledged them.
 type Command =
   | init(dir: cli.File, InitOptions)  // make a spool
@@ -50,6 +55,8 @@ type UnfinishedLine {}
 
 // Stores lines as they arrive, so that a producer can keep its pipe open all day.
 fn append_input(spool: Spool) {
+  claim before confirm(stored) { last Spool.append returned stored }
+
   _ = spool.load()  // A wrong folder is reported before the first line comes.
 
   var pending = List<u8>()

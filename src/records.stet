@@ -21,6 +21,10 @@ data Record { id: Int, payload: [u8] }
 
 // Takes a line without its line feed, and returns none if it's damaged.
 fn decode(line: [u8]) -> Record? {
+  claim if result is not none {
+    line.cut(' ') is (checksum, some(body)) and checksum.parse_digits(16) == crc.crc32c(0, body)
+  }
+
   (checksum, some(body)) = line.cut(' ') else return none
   if try checksum.parse_digits(16) != crc.crc32c(0, body) { return none }
   (digits, some(payload)) = body.cut('\t') else return none

@@ -37,11 +37,22 @@ pub fn Spool.add_uploader(self, name: Name) {
 
 // Returns once the acknowledgments would survive a power cut.
 pub fn Spool.acknowledge(self, name: Name, spans: [Span]) {
+  claim if succeeds { Spool.save returned _ }
+
   @change((edit manifest) => manifest.acknowledge(name, spans))
 }
 
 // Every change to an existing spool goes through here.
 fn Spool.change<T, E>(self, apply: fn(edit Manifest) -> T fails E) -> T {
+  // A sweep goes by the manifest that's on the disk, and never by one that's yet to be saved.
+  claim before Spool.sweep(_, swept) {
+    if Spool.save called {
+      last Spool.save(_, saved) returned _ and identical(saved, swept)
+    } else {
+      last Spool.load returned loaded and identical(loaded, swept)
+    }
+  }
+
   _lock = @lock()
   var manifest = @load()
   @sweep(manifest)  // After a crash, this may free the space that the change needs.
@@ -77,6 +88,10 @@ fn Spool.reserve_path(self) -> Path { "{@folder}/spool.reserve" }
 // Deletes the segments that a saved manifest doesn't list. Each was either released, or begun by an
 // append that never finished.
 fn Spool.sweep(self, manifest: Manifest) {
+  claim before Spool.delete_segment(_, first) {
+    every segment in manifest.segments { segment.ids.first != first }
+  }
+
   listed = Set.of(manifest.segments.map(segment => segment.ids.first))
   for first in @segments_on_disk() {
     if not listed.has(first) { @delete_segment(first) }
@@ -95,6 +110,8 @@ fn Spool.segments_on_disk(self) -> List<Id> {
 // If it fails while saving the manifest, they may have been stored.
 pub fn Spool.append(self, payloads: [[u8]]) -> Span {
   require not payloads.is_empty(), payloads.all(payload => not payload.has('\n'))
+  claim before Spool.save(_, _) { Spool.write called and Spool.write never failed }
+  claim if succeeds { Spool.save returned _ }
 
   @change((edit manifest) => {
     @keep_reserve(manifest)
@@ -121,6 +138,9 @@ fn Spool.write_records(self, edit manifest: Manifest, payloads: [[u8]]) -> Span 
 data Piece { place: Place, lines: List<u8> }
 
 fn Spool.write(self, piece: Piece) {
+  claim if succeeds { io.File.write_at returned _ and io.File.sync returned _ }
+  claim before io.File.write_at(_, _, _) { not io.File.sync called }
+
   file = io.open_to_write(@segment_path(piece.place.segment), create: piece.place.at == 0)
 
   // Writing over what an interrupted append left isn't enough. If its sync failed, those blocks may
@@ -225,6 +245,8 @@ pub fn Spool.load(self) -> Manifest {
 }
 
 fn Spool.save(self, manifest: Manifest) {
+  claim if succeeds { io.save(durable: true) returned _ }
+
   body = bytes.encode(manifest)
   io.save(@manifest_path(), concat([crc.crc32c(0, body).le_bytes(), body]))
 }
