@@ -2,6 +2,7 @@
 import cli
 import io
 import system
+import tasks
 import ./ids { IdSet, Span, list_text }
 import ./manifest { Name, Refusal, SegmentLimit }
 import ./spool { Problem, Spool }
@@ -59,20 +60,32 @@ fn append_input(spool: Spool) {
 
   _ = spool.load()  // A wrong folder is reported before the first line comes.
 
-  var pending = List<u8>()
-  while io.read_stdin_chunk() is some(chunk) {
-    (finished, some(rest)) = chunk.cut_last('\n') else {
-      pending.extend(chunk)
-      continue
+  var input = io.stdin(), unfinished = 0
+  while input.fill(unfinished + 1) > unfinished {
+    gather(edit input)
+    if input.buffered()[unfinished..].find_last('\n') is some(offset) {
+      end = unfinished + offset
+      confirm(spool.append(input.buffered()[..end].split('\n').list()))
+      input.skip(end + 1)
     }
 
-    pending.extend(finished)
-    confirm(spool.append(pending.split('\n').list()))
-    pending = copy rest
+    unfinished = input.buffered().size
   }
 
   // The producer may have died in the middle of a record.
-  if not pending.is_empty() { fail UnfinishedLine {} }
+  if unfinished > 0 { fail UnfinishedLine {} }
+}
+
+const batch_bytes = 4_194_304
+const batch_wait = 5ms
+
+// Each batch costs a few syncs and a new manifest, so wait a moment for more input to share them.
+fn gather(edit input: io.Reader) {
+  _ = tasks.limit_waits(batch_wait, () => input.fill(batch_bytes)) catch io.Error(failure) {
+    // Time ran out during a read, or between two. Neither loses any input.
+    if failure.reason is :busy | :canceled { return }
+    fail failure
+  }
 }
 
 fn confirm(stored: Span) {

@@ -3,7 +3,7 @@ import sim
 import tasks
 import server/scenarios {
   CommandResult, becomes_true, check_all_or_nothing, check_concurrent, power_loss, main_host,
-  read_file, read_file_bytes, remove_file, run_command, start_command, write_file,
+  read_file, read_file_bytes, remove_file, run_command, start_command, wait, write_file,
 }
 import ./records
 
@@ -116,6 +116,21 @@ test "a line is confirmed as soon as it's whole, and half of one never is" with 
     expect producer.stdout() == "1\n3\n"
     expect producer.stderr() == "spool: the last line has no line feed, so it wasn't stored\n"
     expect output_of("status bus").starts_with("3 records")
+  })
+}
+
+test "lines that arrive in pieces, with pauses of any length, are stored whole" with scenarios {
+  with_spool(() => {
+    producer = start_command("append bus")
+    pause = each(1ms, 4ms, 5ms, 6ms, 1s)
+    for piece in ["a", "b\n", "\nc", "d", "e\nf\ng", "\n"] {
+      producer.type_text(piece)
+      wait(pause)
+    }
+
+    producer.close_input()
+    expect producer.wait_for_exit(1s) == 0
+    expect output_of("read bus city") == "1\tab\n2\t\n3\tcde\n4\tf\n5\tg\n"
   })
 }
 
