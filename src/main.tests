@@ -400,6 +400,14 @@ test "appends can't take the room that acknowledgments need" with scenarios {
   })
 }
 
+test "a reserve that a larger manifest needed is given back" with scenarios {
+  with_backlog(() => {
+    write_file("bus/spool.reserve", List.filled(1_000_000, u8(0)))
+    perform("ack bus depot 1")
+    expect read_file_bytes("bus/spool.reserve")?.size == 262_144
+  })
+}
+
 test "a crash on a full disk doesn't stop it from draining" with scenarios {
   with_backlog(() => {
     set_free_bytes(0)

@@ -77,8 +77,11 @@ const reserve_step = 131_072
 // disk can still drain, a file of zeros holds that room, with at least one step to spare.
 fn Spool.keep_reserve(self, manifest: Manifest) {
   size = (bytes.encode(manifest).size + reserve_step).round_up(reserve_step)
-  if io.stat(@reserve_path()) is some(reserve) and reserve.size >= size { return }
-  io.save(@reserve_path(), List.filled(size, u8(0)))
+  held = io.stat(@reserve_path())?.size else 0
+  if held < size { io.save(@reserve_path(), List.filled(size, u8(0))) }
+  if held > 2 * size {
+    io.open_to_write(@reserve_path(), create: false).resize(size)
+  }
 }
 
 fn Spool.give_up_reserve(self) { io.remove(@reserve_path()) }
