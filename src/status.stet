@@ -3,7 +3,8 @@ import ./ids { Span, list_text }
 import ./manifest { Manifest }
 
 pub fn report(manifest: Manifest) -> Text {
-  var text = "{manifest.last_id.with_noun("record", "records")} appended\n"
+  noun = if manifest.last_id == 1 { "record" } else { "records" }
+  var text = "{manifest.last_id} {noun} appended\n"
   for name, acknowledged in manifest.uploaders {
     var waiting = List<Span>()
     if manifest.last_id > 0 {

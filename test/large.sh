@@ -15,6 +15,7 @@ paste confirmed records | cmp - waiting
 # The most gaps that there can be, acknowledged from the far end.
 seq 1000000 -2 2 | xargs "$PROGRAM" ack bus city
 "$PROGRAM" status bus > status
+grep -qx '1000000 records appended' status
 grep -q '^uploader city: cursor 0, 500000 waiting: 1 3 5 ' status
 "$PROGRAM" read bus city > odd
 awk 'NR % 2' waiting | cmp - odd
