@@ -15,3 +15,25 @@
 4. A confirmed acknowledgment is still there after a crash, even if it's ahead of the cursor.
 5. A half-written or damaged record is never handed out.
 6. An acknowledgment counts only for the uploader that made it, and for the records that it names.
+
+## Other rules
+- A record is any bytes but a line feed, and may be empty. A carriage return is part of the record.
+- A last line with no line feed may be half of a record, so `append` refuses it and exits with 1.
+  The lines before it are stored.
+- A record whose id wasn't printed before a crash or a failure may or may not have been stored, so
+  sending it again may repeat it under a new id.
+- Ids count from 1, and a stored record's id is never used again.
+- A record that's larger than the segment size gets a segment of its own.
+- A finished segment is deleted at once, even if it isn't full or an older one is still kept. If a
+  crash leaves its file behind, the next `add`, `append` or `ack` deletes it.
+- An uploader's name is one word, and capitals matter.
+- `init`, `add` and `ack` are safe to repeat. `init` refuses to change a spool's segment size.
+- An `ack` that names a record which doesn't exist yet is refused whole. It doesn't have to follow a
+  `read`.
+- `read` passes over damaged or missing records, prints the rest, names the damaged ones and exits
+  with 3. They don't count toward `--limit`, and they stay waiting until they're acknowledged.
+- A damaged manifest stops every command, and a missing one makes `init` refuse a folder that has
+  segments. Nothing is deleted, and there's no repair command, but the segments can be read as text.
+- A segment that the manifest doesn't list is taken for a crash's leftover and deleted. So back up
+  and restore the folder as a whole, and never the manifest alone.
+- When the disk is full, `append` fails. Old records are never dropped to make room for new ones.
