@@ -8,6 +8,19 @@ import ./manifest { Name, Refusal, SegmentLimit }
 import ./spool { Problem, Spool }
 import ./status
 
+// These are the only ways that the folder is changed.
+claim never uses files except [
+  files.read,
+  io.make_folders,
+  io.sync,
+  Spool.lock,
+  Spool.save,
+  Spool.write,
+  Spool.delete_segment,
+  Spool.keep_reserve,
+  Spool.give_up_reserve,
+]
+
 // Only a sweep deletes segments, and only a change sweeps.
 claim never uses io.remove except [Spool.delete_segment, Spool.give_up_reserve]
 claim never uses Spool.delete_segment except [Spool.sweep]
