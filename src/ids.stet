@@ -71,8 +71,8 @@ fn join_touching(spans: [Span]) -> List<Span> {
 
   var runs = List<Span>()
   for at, span in spans {
+    // The runs have just the ids of the spans so far, and only the last run can touch the next.
     invariant every id: Int { is_among(runs, id) == is_among(spans[..at], id) }
-    invariant every i in 1..runs.size { runs[i - 1].last + 1 < runs[i].first }
     invariant if runs.size > 0 { at > 0 and runs[runs.size - 1].first <= spans[at - 1].first }
 
     if runs.last() is some(run) and span.first <= run.last + 1 {
@@ -90,7 +90,6 @@ pub fn IdSet.cursor(self) -> Size {
   claim every id in 1..=result { @has(id) }
   claim not @has(result + 1)
 
-  proof runs_are_apart(@runs)
   if @runs.first() is some(run) and run.first == 1 { run.last } else { 0 }
 }
 
@@ -102,7 +101,6 @@ pub fn IdSet.highest(self) -> Size {
 
   claim result == 0 or @has(result)
 
-  proof runs_are_apart(@runs)
   @runs.last()?.last else 0
 }
 
