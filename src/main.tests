@@ -285,19 +285,76 @@ test "two changes at once act as if one ran after the other" with scenarios {
   })
 }
 
+// Checks what an append of f and g left in the backlog, given what it printed and how it ended. An
+// unconfirmed record may be there or not, but only whole, and only after the one before it.
+fn expect_records_last(appended: CommandResult, is_read_first: Bool) {
+  // A read syncs the folder, which would hide an append that hadn't.
+  if not is_read_first { power_loss() }
+  seen = output_of("read bus city")
+  stored = ["5\te\n", "5\te\n6\tf\n", "5\te\n6\tf\n7\tg\n"].find(seen)
+  confirmed = ["", "6\n", "6\n7\n"].find(appended.stdout)
+  expect stored is some(kept) and confirmed is some(printed) and printed <= kept
+  if appended.exit_code == 0 { expect confirmed == 2 }
+  power_loss()
+  expect output_of("read bus city") == seen
+
+  // A different record takes the place of whatever was left, and lasts too.
+  id = 5 + seen.lines().size
+  expect output_of("append bus", "x\n") == "{id}\n"
+  power_loss()
+  expect output_of("read bus city") == "{seen}{id}\tx\n"
+  expect output_of("read bus depot") == "1\ta\n4\td\n{seen}{id}\tx\n"
+}
+
 test "a record that was confirmed or handed out survives a power cut" with scenarios {
   set_time_limit(120s)
+  is_read_first = each(true, false)
   with_backlog(() => {
-    appended = simulate(() => run_command("append bus", input: "f\ng\n"))
-    seen = output_of("read bus city")
-    expect seen == "5\te\n6\tf\n7\tg\n" or (seen == "5\te\n" and appended.stdout == "")
-    power_loss()
-    expect output_of("read bus city") == seen
+    expect_records_last(simulate(() => run_command("append bus", input: "f\ng\n")), is_read_first)
+  })
+}
 
-    // A different record takes the place of whatever was left, and lasts too.
-    id = output_of("append bus", "x\n").trim()
+// A search mostly tries one fault at a time, so it seldom both splits the input and crashes.
+test "whatever fails in a later batch, the earlier one is kept" with scenarios {
+  set_time_limit(120s)
+  is_read_first = each(true, false)
+  with_backlog(() => {
+    appended = simulate(() => {
+      producer = start_command("append bus")
+      producer.type_text("f\n")
+      wait(1s)
+      producer.type_text("g\n")
+      producer.close_input()
+      exit_code = producer.wait_for_exit(1h) else panic("its input has ended")
+      CommandResult { exit_code, stdout: producer.stdout() }
+    })
+
+    expect_records_last(appended, is_read_first)
+  })
+}
+
+test "a crash between the batches of one input keeps just the first" with scenarios {
+  with_backlog(() => {
+    faults = "short_reads(stdin, 1), crash(Disk.draft, 2)"
+    appended = simulate(replay: faults, () => run_command("append bus", input: "f\ng\n"))
+    expect appended.stdout == "6\n" and output_of("read bus city") == "5\te\n6\tf\n"
+    expect_records_last(appended, true)
+  })
+}
+
+// Where the first attempt left bytes behind, the second writes over them.
+test "a retry that fails too loses nothing that was confirmed" with scenarios {
+  set_time_limit(120s)
+  with_backlog(() => {
+    first = simulate(() => run_command("append bus", input: "f\ng\n"))
+    second = simulate(() => run_command("append bus", input: "x\ny\n"))
     power_loss()
-    expect output_of("read bus city") == "{seen}{id}\tx\n"
+    lines = output_of("read bus city").lines()
+    for index, line in lines { expect line.cut('\t').0 == "{5 + index}" }
+    stored = lines.map(line => Text(line.cut('\t').1 else "")).join("")
+    expect stored is "e" | "ex" | "exy" | "ef" | "efx" | "efxy" | "efg" | "efgx" | "efgxy"
+    for index, id in first.stdout.lines() { expect lines.has("{id}\t{["f", "g"][index]}") }
+    for index, id in second.stdout.lines() { expect lines.has("{id}\t{["x", "y"][index]}") }
   })
 }
 
