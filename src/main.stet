@@ -26,6 +26,13 @@ claim never uses io.remove except [Spool.delete_segment, Spool.give_up_reserve]
 claim never uses Spool.delete_segment except [Spool.sweep]
 claim never uses Spool.sweep except [Spool.change]
 
+// What's saved was worked out under one hold of the lock, so it can't undo another command's work.
+claim before Spool.save(_, _, _) inside Spool.create, Spool.change {
+  Spool.lock.calls.size == 1 and Spool.load called
+}
+
+claim before Spool.lock(_) inside Spool.create, Spool.change { not Spool.load called }
+
 // Queues records on disk until every uploader has acknowledged them.
 type Command =
   | init(dir: cli.File, InitOptions)  // make a spool

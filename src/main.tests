@@ -270,6 +270,25 @@ test "whatever fails, init can be run again" with scenarios {
   ]))
 }
 
+test "a repeated init doesn't undo a change that's made meanwhile" with scenarios {
+  set_time_limit(120s)
+  change = each(Change.all)
+  with_backlog(() => {
+    check_concurrent(
+      "init bus --segment-bytes 30",
+      change.arguments,
+      reads: views,
+      second_input: change.input,
+    )
+  })
+}
+
+test "of two inits at once with different sizes, only one succeeds" with scenarios {
+  scenarios.run(main, autostart: false, () => {
+    check_concurrent("init bus --segment-bytes 30", "init bus --segment-bytes 40")
+  })
+}
+
 test "two changes at once act as if one ran after the other" with scenarios {
   set_time_limit(120s)
   first = each(Change.all)

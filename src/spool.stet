@@ -20,7 +20,7 @@ pub fn Spool.new(folder: Path) -> Spool { Spool { folder } }
 // Makes an empty spool. It's safe to repeat, since one that's already there keeps its contents.
 pub fn Spool.create(self, segment_limit: SegmentLimit) {
   io.make_folders(@folder)
-  _lock = @lock()
+  lock = @lock()
   manifest = @load() catch Problem.no_spool {
     // A new manifest would disown these segments.
     if not @segments_on_disk().is_empty() { fail Problem.lost_manifest }
@@ -28,7 +28,7 @@ pub fn Spool.create(self, segment_limit: SegmentLimit) {
   }
 
   if manifest.segment_limit != segment_limit { fail Problem.other_limit(manifest.segment_limit) }
-  @save(manifest)
+  @save(lock, manifest)
 }
 
 pub fn Spool.add_uploader(self, name: Name) {
@@ -45,26 +45,26 @@ pub fn Spool.acknowledge(self, name: Name, spans: [Span]) {
 // Every change to an existing spool goes through here.
 fn Spool.change<T, E>(self, apply: fn(edit Manifest) -> T fails E) -> T {
   // A sweep goes by the manifest that's on the disk, and never by one that's yet to be saved.
-  claim before Spool.sweep(_, swept) {
+  claim before Spool.sweep(manifest: swept) {
     if Spool.save called {
-      last Spool.save(_, saved) returned _ and identical(saved, swept)
+      last Spool.save(manifest: saved) returned _ and identical(saved, swept)
     } else {
       last Spool.load returned loaded and identical(loaded, swept)
     }
   }
 
-  _lock = @lock()
+  lock = @lock()
   var manifest = @load()
-  @sweep(manifest)  // After a crash, this may free the space that the change needs.
+  @sweep(lock, manifest)  // After a crash, this may free the space that the change needs.
 
   outcome = apply(edit manifest)
   manifest.release_delivered()
-  @save(manifest) catch io.Error { reason: :full, .. } {
+  @save(lock, manifest) catch io.Error { reason: :full, .. } {
     @give_up_reserve()
-    @save(manifest)
+    @save(lock, manifest)
   }
 
-  @sweep(manifest)
+  @sweep(lock, manifest)
 
   // The change is saved either way. Without a reserve, it's the next append that's refused.
   @keep_reserve(manifest) catch io.Error { reason: :full, .. } {}
@@ -89,8 +89,8 @@ fn Spool.give_up_reserve(self) { io.remove(@reserve_path()) }
 fn Spool.reserve_path(self) -> Path { "{@folder}/spool.reserve" }
 
 // Deletes the segments that a saved manifest doesn't list. Each was either released, or begun by an
-// append that never finished.
-fn Spool.sweep(self, manifest: Manifest) {
+// append that never finished. Only the lock tells that from one that's still going on.
+fn Spool.sweep(self, _lock: io.Lock, manifest: Manifest) {
   claim before Spool.delete_segment(_, first) {
     every segment in manifest.segments { segment.ids.first != first }
   }
@@ -113,7 +113,7 @@ fn Spool.segments_on_disk(self) -> List<Id> {
 // If it fails while saving the manifest, they may have been stored.
 pub fn Spool.append(self, payloads: [[u8]]) -> Span {
   require not payloads.is_empty(), payloads.all(payload => not payload.has('\n'))
-  claim before Spool.save(_, _) { Spool.write called and Spool.write never failed }
+  claim before Spool.save(_, _, _) { Spool.write called and Spool.write never failed }
   claim if succeeds { Spool.save returned _ }
 
   @change((edit manifest) => {
@@ -247,7 +247,8 @@ pub fn Spool.load(self) -> Manifest {
   bytes.try_decode<Manifest>(saved[4..]) else fail Problem.damaged_manifest
 }
 
-fn Spool.save(self, manifest: Manifest) {
+// It borrows the lock, so no caller can save without it or after letting it go.
+fn Spool.save(self, _lock: io.Lock, manifest: Manifest) {
   claim if succeeds { io.save(durable: true) returned _ }
 
   body = bytes.encode(manifest)
