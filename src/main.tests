@@ -476,6 +476,34 @@ test "appends can't take the room that acknowledgments need" with scenarios {
   })
 }
 
+test "a crash's leftovers are freed before the change that needs their room" with scenarios {
+  change = each(Change.all)
+  with_backlog(() => {
+    remove_file("bus/spool.reserve")
+    write_file(segment_file(99), List.filled(300_000, u8('x')))
+    set_free_bytes(0)
+    perform(change.arguments, change.input)
+    expect not segment_files().has(99)
+  })
+}
+
+test "a full disk drains even when gaps have made the manifest large" with scenarios {
+  set_time_limit(120s)
+  scenarios.run(main, autostart: false, () => {
+    count = 100_000
+    perform("init bus")
+    perform("add bus city")
+    perform("append bus", "\n".repeat(count))
+    perform("ack bus city {List.filled_by(count / 2, i => "{2 * i + 2}").join(" ")}")
+    expect (read_file_bytes("bus/spool.manifest")?.size else 0) > 262_144  // The usual reserve.
+
+    set_free_bytes(0)
+    perform("ack bus city 3")
+    perform("ack bus city 1-{count}")
+    expect segment_files().is_empty()
+  })
+}
+
 test "a reserve that a larger manifest needed is given back" with scenarios {
   with_backlog(() => {
     write_file("bus/spool.reserve", List.filled(1_000_000, u8(0)))
