@@ -37,3 +37,5 @@
 - A segment that the manifest doesn't list is taken for a crash's leftover and deleted. So back up
   and restore the folder as a whole, and never the manifest alone.
 - When the disk is full, `append` fails. Old records are never dropped to make room for new ones.
+- On a full disk, an `ack` uses the reserve and then takes back as much of it as fits. `append`
+  fails until all of it fits again.

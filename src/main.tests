@@ -513,11 +513,26 @@ test "a reserve that a larger manifest needed is given back" with scenarios {
 }
 
 test "a crash on a full disk doesn't stop it from draining" with scenarios {
+  set_time_limit(120s)
+  change = each(Change.all)
   with_backlog(() => {
     set_free_bytes(0)
-    _ = simulate(only: [:crash], () => run_command("ack bus depot 1 4"))
+    _ = simulate(only: [:crash, :power_loss], () => run_command(change.arguments, change.input))
     perform("ack bus depot 1 4")
-    expect segment_files() == [5]
+    expect segment_files() == if output_of("status bus").contains("tram") { [1, 3, 5] } else { [5] }
+  })
+}
+
+test "a disk that something keeps filling still drains, one acknowledgment at a time"
+    with scenarios {
+  with_backlog(() => {
+    // The first makes the manifest larger and frees nothing, so the whole reserve no longer fits.
+    for acknowledgment in ["depot 5", "city 5", "depot 1", "depot 4"] {
+      set_free_bytes(0)
+      perform("ack bus {acknowledgment}")
+    }
+
+    expect segment_files().is_empty()
   })
 }
 

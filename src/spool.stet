@@ -66,7 +66,7 @@ fn Spool.change<T, E>(self, apply: fn(edit Manifest) -> T fails E) -> T {
 
   @sweep(lock, manifest)
 
-  // The change is saved either way. Without a reserve, it's the next append that's refused.
+  // The change is saved either way. Without a whole reserve, it's the next append that's refused.
   @keep_reserve(manifest) catch io.Error { reason: :full, .. } {}
   outcome
 }
@@ -78,8 +78,13 @@ const reserve_step = 131_072
 fn Spool.keep_reserve(self, manifest: Manifest) {
   size = (bytes.encode(manifest).size + reserve_step).round_up(reserve_step)
   held = io.stat(@reserve_path())?.size else 0
-  if held < size { io.save(@reserve_path(), List.filled(size, u8(0))) }
-  if held > 2 * size {
+  if held < size {
+    // It grows in place, so that it keeps as much as fits. A save would lose all of that room on a
+    // full disk, and after a crash would leave it in a hidden file that nothing gives up.
+    file = io.open_to_write(@reserve_path())
+    file.write_at(held, List.filled(size - held, u8(0)))
+    file.sync()
+  } else if held > 2 * size {
     io.open_to_write(@reserve_path(), create: false).resize(size)
   }
 }
