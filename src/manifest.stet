@@ -67,6 +67,13 @@ pub fn Manifest.open_segment(self) -> Segment? {
 // Where a record goes: in the segment that begins with the id `segment`, at the offset `at`.
 pub data Place { segment: Id, at: Size }
 
+// Whether nothing is listed at this place, or after it in the same file.
+pub spec fn Manifest.is_unused(self, place: Place) -> Bool {
+  every segment in @segments {
+    segment.ids.first != place.segment or segment.size <= place.at
+  }
+}
+
 // Gives the next id to a record of `size` bytes. It goes in the open segment if that has room and
 // `may_extend` is true. Otherwise it starts a new one, even if it's larger than the limit.
 pub fn Manifest.append(edit self, size: Size, may_extend: Bool) -> Place {
@@ -75,6 +82,23 @@ pub fn Manifest.append(edit self, size: Size, may_extend: Bool) -> Place {
   claim every _, acknowledged in @uploaders { not acknowledged.has(@last_id) }
   claim identical(@uploaders, old @uploaders)
   claim result.at == 0 or result.at + size <= @segment_limit
+
+  // The place is the end of the last segment, which lists the record. No other segment changes.
+  claim @segments.last() is some(last)
+    and last.ids == Span { first: result.segment, last: @last_id }
+    and last.size == result.at + size
+  claim if result.segment == @last_id {
+    result.at == 0 and @segments[..@segments.size - 1] == old @segments
+  } else {
+    may_extend
+      and (old @segments).last() is some(open)
+      and open.ids == Span { first: result.segment, last: old @last_id }
+      and open.size == result.at
+      and @segments[..@segments.size - 1] == (old @segments)[..old @segments.size - 1]
+  }
+
+  // Writing there can't touch a record that was already listed.
+  claim (old self).is_unused(result)
 
   id = Id(@last_id + 1)
   if may_extend and @open_segment() is some(open) and size <= @segment_limit - open.size {

@@ -121,6 +121,11 @@ pub fn Spool.append(self, payloads: [[u8]]) -> Span {
   claim before Spool.save(_, _, _) { Spool.write called and Spool.write never failed }
   claim if succeeds { Spool.save returned _ }
 
+  // It never writes over a confirmed record, or cuts one off.
+  claim before Spool.write(_, piece) {
+    last Spool.load returned loaded and loaded.is_unused(piece.place)
+  }
+
   @change((edit manifest) => {
     @keep_reserve(manifest)
     @write_records(edit manifest, payloads)
@@ -128,26 +133,61 @@ pub fn Spool.append(self, payloads: [[u8]]) -> Span {
 }
 
 fn Spool.write_records(self, edit manifest: Manifest, payloads: [[u8]]) -> Span {
-  var pieces = List<Piece>()
   first = manifest.last_id + 1
   is_open = manifest.open_segment() is some(segment) and @ends_cleanly(segment)
-  for index, payload in payloads {
-    line = records.encode(first + index, payload)
-    place = manifest.append(line.size, may_extend: is_open or index > 0)
-    if index == 0 or place.at == 0 { pieces.push(Piece { place, lines: [] }) }
-    pieces[pieces.size - 1].lines.extend(line)
-  }
-
-  for piece in pieces { @write(piece) }
+  for piece in lay_out(edit manifest, payloads, is_open) { @write(piece) }
   Span { first, last: manifest.last_id }
 }
 
 // The part of a batch that goes in one segment.
 data Piece { place: Place, lines: List<u8> }
 
+// Lists the payloads in the manifest, and returns what has to be written for that to be true.
+fn lay_out(edit manifest: Manifest, payloads: [[u8]], is_open: Bool) -> List<Piece> {
+  claim every piece in result { (old manifest).is_unused(piece.place) }
+  claim end_last_segments(result, manifest.segments)
+
+  var pieces = List<Piece>()
+  first = manifest.last_id + 1
+  for index, payload in payloads {
+    invariant manifest.last_id == old manifest.last_id + index
+    invariant every piece in pieces { (old manifest).is_unused(piece.place) }
+    invariant end_last_segments(pieces, manifest.segments)
+    invariant if index == 0 {
+      identical(manifest, old manifest) and pieces.is_empty()
+    } else {
+      pieces.size > 0
+    }
+
+    line = records.encode(first + index, payload)
+    place = manifest.append(line.size, may_extend: is_open or index > 0)
+    if index == 0 or place.segment == manifest.last_id { pieces.push(Piece { place, lines: [] }) }
+    pieces[pieces.size - 1].lines.extend(line)
+  }
+
+  pieces
+}
+
+// Whether the last few segments have a piece each, which ends just where that segment does.
+spec fn end_last_segments(pieces: [Piece], segments: [Segment]) -> Bool {
+  pieces.size <= segments.size and every index, piece in pieces {
+    segment = segments[segments.size - pieces.size + index]
+    segment.ids.first == piece.place.segment and segment.size == piece.place.at + piece.lines.size
+  }
+}
+
 fn Spool.write(self, piece: Piece) {
   claim if succeeds { io.File.write_at returned _ and io.File.sync returned _ }
   claim before io.File.write_at(_, _, _) { not io.File.sync called }
+
+  // It changes only that segment's file, and nothing before the place.
+  claim never uses files except [io.open_to_write, io.File.resize, io.File.write_at, io.File.sync]
+  claim before io.open_to_write(path, _, durable) {
+    path == @segment_path(piece.place.segment) and durable
+  }
+
+  claim before io.File.resize(_, size) { size == piece.place.at and not io.File.write_at called }
+  claim before io.File.write_at(_, at, written) { at == piece.place.at and written == piece.lines }
 
   file = io.open_to_write(@segment_path(piece.place.segment), create: piece.place.at == 0)
 
