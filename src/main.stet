@@ -33,6 +33,13 @@ claim before Spool.save(_, _, _) inside Spool.create, Spool.change {
 
 claim before Spool.lock(_) inside Spool.create, Spool.change { not Spool.load called }
 
+// No command saves a manifest that loses anything. An empty one is saved only in a folder that has
+// neither a manifest nor segments.
+claim before Spool.save(manifest: saved) inside Spool.create, Spool.change {
+  (last Spool.load returned loaded and saved.preserves(loaded))
+    or (Spool.load failed Problem.no_spool and last Spool.segments_on_disk returned [])
+}
+
 // Queues records on disk until every uploader has acknowledged them.
 type Command =
   | init(dir: cli.File, InitOptions)  // make a spool

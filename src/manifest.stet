@@ -44,10 +44,33 @@ pub spec fn Manifest.holds(self, id: Int) -> Bool {
   any segment in @segments { segment.ids.first <= id <= segment.ids.last }
 }
 
+pub spec fn Manifest.is_new_to_all(self, id: Int) -> Bool {
+  every _, acknowledged in @uploaders { not acknowledged.has(id) }
+}
+
 spec fn Manifest.holds_all_that_waits(self) -> Bool {
   every _, acknowledged in @uploaders {
     every id in 1..=@last_id { acknowledged.has(id) or @holds(id) }
   }
+}
+
+// Whether replacing `earlier` with this manifest loses nothing: no id is free to be used again, no
+// acknowledgment is taken back, and each record is still listed unless everyone has finished with
+// its whole segment.
+pub spec fn Manifest.preserves(self, earlier: Manifest) -> Bool {
+  @last_id >= earlier.last_id
+    and (every name, acknowledged in earlier.uploaders {
+      @uploaders.has(name) and every id: Int {
+        if acknowledged.has(id) { @uploaders[name].has(id) }
+      }
+    })
+    and every segment in earlier.segments {
+      is_delivered(@uploaders, segment.ids) or any kept in @segments { kept.contains(segment) }
+    }
+}
+
+pub spec fn Segment.contains(self, earlier: Segment) -> Bool {
+  @ids.first == earlier.ids.first and @ids.last >= earlier.ids.last and @size >= earlier.size
 }
 
 pub fn Manifest.new(segment_limit: SegmentLimit) -> Manifest {
@@ -79,7 +102,7 @@ pub spec fn Manifest.is_unused(self, place: Place) -> Bool {
 pub fn Manifest.append(edit self, size: Size, may_extend: Bool) -> Place {
   claim @last_id == old @last_id + 1
   claim every id: Int { @holds(id) == ((old self).holds(id) or id == @last_id) }
-  claim every _, acknowledged in @uploaders { not acknowledged.has(@last_id) }
+  claim @is_new_to_all(@last_id)
   claim identical(@uploaders, old @uploaders)
   claim result.at == 0 or result.at + size <= @segment_limit
 
@@ -175,6 +198,9 @@ pub fn Manifest.release_delivered(edit self) {
 
   claim every segment in @segments { (old @segments).has(segment) }
   claim identical(@uploaders, old @uploaders) and @last_id == old @last_id
+  claim every id: Int {
+    if (old self).holds(id) and @is_new_to_all(id) { @holds(id) }
+  }
 
   @segments = @segments.filter(segment => not can_release(@uploaders, segment.ids))
 }

@@ -6,7 +6,7 @@
 import bytes
 import crc
 import io
-import ./ids { Id, IdSet, Span }
+import ./ids { Id, IdSet, Span, is_among }
 import ./manifest { Manifest, Name, Place, Refusal, Segment, SegmentLimit }
 import ./records
 
@@ -32,12 +32,34 @@ pub fn Spool.create(self, segment_limit: SegmentLimit) {
 }
 
 pub fn Spool.add_uploader(self, name: Name) {
+  claim if succeeds {
+    last Spool.load returned loaded
+      and last Spool.save(manifest: saved) returned _
+      and saved.uploaders.has(name)
+      and (loaded.uploaders.has(name)
+        or every id in 1..=loaded.last_id { saved.uploaders[name].has(id) == not loaded.holds(id) })
+  }
+
   @change((edit manifest) => manifest.add_uploader(name))
 }
 
 // Returns once the acknowledgments would survive a power cut.
 pub fn Spool.acknowledge(self, name: Name, spans: [Span]) {
   claim if succeeds { Spool.save returned _ }
+
+  // What it saves is what it loaded, with just these ids added, for just this uploader.
+  claim before Spool.save(manifest: saved) {
+    last Spool.load returned loaded
+      and loaded.uploaders.has(name)
+      and saved.uploaders.has(name)
+      and (every id: Int {
+        saved.uploaders[name].has(id) == (loaded.uploaders[name].has(id) or is_among(spans, id))
+      })
+      and (every other: Name {
+        other == name or saved.uploaders.get(other) == loaded.uploaders.get(other)
+      })
+      and saved.last_id == loaded.last_id
+  }
 
   @change((edit manifest) => manifest.acknowledge(name, spans))
 }
@@ -121,6 +143,22 @@ pub fn Spool.append(self, payloads: [[u8]]) -> Span {
   claim before Spool.save(_, _, _) { Spool.write called and Spool.write never failed }
   claim if succeeds { Spool.save returned _ }
 
+  // What it saves lists each payload under a new id, which every uploader is waiting for.
+  claim before Spool.save(manifest: saved) {
+    last Spool.load returned loaded
+      and saved.last_id == loaded.last_id + payloads.size
+      and identical(saved.uploaders, loaded.uploaders)
+      and every id in loaded.last_id + 1..=saved.last_id {
+        saved.holds(id) and saved.is_new_to_all(id)
+      }
+  }
+
+  claim if succeeds {
+    last Spool.load returned loaded
+      and result.first == loaded.last_id + 1
+      and result.last == loaded.last_id + payloads.size
+  }
+
   // It never writes over a confirmed record, or cuts one off.
   claim before Spool.write(_, piece) {
     last Spool.load returned loaded and loaded.is_unused(piece.place)
@@ -146,12 +184,25 @@ data Piece { place: Place, lines: List<u8> }
 fn lay_out(edit manifest: Manifest, payloads: [[u8]], is_open: Bool) -> List<Piece> {
   claim every piece in result { (old manifest).is_unused(piece.place) }
   claim end_last_segments(result, manifest.segments)
+  claim manifest.last_id == old manifest.last_id + payloads.size
+  claim identical(manifest.uploaders, old manifest.uploaders)
+  claim every id in old manifest.last_id + 1..=manifest.last_id {
+    manifest.holds(id) and manifest.is_new_to_all(id)
+  }
+
+  claim every segment in old manifest.segments {
+    any kept in manifest.segments { kept.contains(segment) }
+  }
 
   var pieces = List<Piece>()
   first = manifest.last_id + 1
   for index, payload in payloads {
     invariant manifest.last_id == old manifest.last_id + index
     invariant every piece in pieces { (old manifest).is_unused(piece.place) }
+    invariant identical(manifest.uploaders, old manifest.uploaders)
+    invariant every id in old manifest.last_id + 1..=manifest.last_id { manifest.holds(id) }
+    invariant manifest.segments.size >= old manifest.segments.size
+    invariant every at, segment in old manifest.segments { manifest.segments[at].contains(segment) }
     invariant end_last_segments(pieces, manifest.segments)
     invariant if index == 0 {
       identical(manifest, old manifest) and pieces.is_empty()
