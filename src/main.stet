@@ -26,6 +26,9 @@ claim never uses io.remove except [Spool.delete_segment, Spool.give_up_reserve]
 claim never uses Spool.delete_segment except [Spool.sweep]
 claim never uses Spool.sweep except [Spool.change]
 
+// Only an append writes to segments.
+claim never uses Spool.write except [Spool.append]
+
 // What's saved was worked out under one hold of the lock, so it can't undo another command's work.
 claim before Spool.save(_, _, _) inside Spool.create, Spool.change {
   Spool.lock.calls.size == 1 and Spool.load called
@@ -116,6 +119,11 @@ fn gather(edit input: io.Reader) {
 }
 
 fn confirm(stored: Span) {
+  claim if succeeds {
+    io.printed()
+      == range_list(stored.first, stored.last + 1).flat_map(id => signed_decimal(id) + "\n")
+  }
+
   var text = ""
   for id in stored.first..=stored.last { text.add("{id}\n") }
   io.write_stdout(text)

@@ -98,6 +98,15 @@ const reserve_step = 131_072
 // Only an acknowledgment frees space, and it needs room for a new manifest first. So that a full
 // disk can still drain, a file of zeros holds that room, with at least one step to spare.
 fn Spool.keep_reserve(self, manifest: Manifest) {
+  claim never uses files except [
+    files.read,
+    io.open_to_write,
+    io.File.write_at,
+    io.File.sync,
+    io.File.resize,
+  ]
+  claim before io.open_to_write(path, _, _) { path == @reserve_path() }
+
   size = (bytes.encode(manifest).size + reserve_step).round_up(reserve_step)
   held = io.stat(@reserve_path())?.size else 0
   if held < size {
@@ -111,7 +120,11 @@ fn Spool.keep_reserve(self, manifest: Manifest) {
   }
 }
 
-fn Spool.give_up_reserve(self) { io.remove(@reserve_path()) }
+fn Spool.give_up_reserve(self) {
+  claim before io.remove(path, _) { path == @reserve_path() }
+
+  io.remove(@reserve_path())
+}
 
 fn Spool.reserve_path(self) -> Path { "{@folder}/spool.reserve" }
 
@@ -129,7 +142,11 @@ fn Spool.sweep(self, _lock: io.Lock, manifest: Manifest) {
 }
 
 // If a power cut brings the file back, the next sweep deletes it again.
-fn Spool.delete_segment(self, first: Id) { io.remove(@segment_path(first), durable: false) }
+fn Spool.delete_segment(self, first: Id) {
+  claim before io.remove(path, _) { path == @segment_path(first) }
+
+  io.remove(@segment_path(first), durable: false)
+}
 
 fn Spool.segments_on_disk(self) -> List<Id> {
   io.list_names(@folder)
@@ -330,6 +347,27 @@ fn Spool.manifest_path(self) -> Path { "{@folder}/spool.manifest" }
 
 // Returns the spool's state, which is on the disk by the time that this returns.
 pub fn Spool.load(self) -> Manifest {
+  claim if succeeds {
+    last io.read(path, _) returned contents
+      and path == @manifest_path()
+      and has_checksum(contents)
+      and every manifest: Manifest {
+        if is_file_for(contents, manifest) { result == manifest }
+      }
+  }
+
+  claim if succeeds { io.sync(@folder) returned _ }
+  claim before io.sync(_) { io.read returned _ }
+
+  // A manifest that's damaged or can't be read is never taken for a missing one.
+  claim if fails Problem.no_spool { io.read failed io.Error { reason: :missing, .. } }
+
+  // Whatever a save wrote is accepted.
+  claim if fails Problem.damaged_manifest {
+    last io.read returned contents
+      and every manifest: Manifest { not is_file_for(contents, manifest) }
+  }
+
   saved = io.read(@manifest_path()) catch io.Error { reason: :missing, .. } {
     fail Problem.no_spool
   }
@@ -346,7 +384,19 @@ pub fn Spool.load(self) -> Manifest {
 // It borrows the lock, so no caller can save without it or after letting it go.
 fn Spool.save(self, _lock: io.Lock, manifest: Manifest) {
   claim if succeeds { io.save(durable: true) returned _ }
+  claim never uses files except [io.save]
+  claim before io.save(path, contents, _) {
+    path == @manifest_path() and is_file_for(contents, manifest)
+  }
 
   body = bytes.encode(manifest)
   io.save(@manifest_path(), concat([crc.crc32c(0, body).le_bytes(), body]))
+}
+
+spec fn is_file_for(contents: [u8], manifest: Manifest) -> Bool {
+  has_checksum(contents) and bytes.spells(contents[4..], manifest)
+}
+
+spec fn has_checksum(contents: [u8]) -> Bool {
+  contents.size >= 4 and little_endian(contents[..4]) == crc.crc32c_of(0, contents[4..])
 }
