@@ -17,12 +17,34 @@ pub fn encode(id: Id, payload: [u8]) -> List<u8> {
   concat([crc.crc32c(0, body).hex(8), " ", body, "\n"])
 }
 
+// Whether this line, without its line feed, has the id and the payload under a correct checksum.
+pub spec fn is_line_for(line: [u8], id: Int, payload: [u8]) -> Bool {
+  line.cut(' ') is (checksum, some(body))
+    and checksum.parse_digits(16) == crc.crc32c_of(0, body)
+    and body.cut('\t') is (digits, some(rest))
+    and digits.parse_digits(10) == id
+    and rest == payload
+}
+
+// Whether one of the lines is that record. What follows the last line feed isn't a line.
+pub spec fn has_record(contents: [u8], id: Int, payload: [u8]) -> Bool {
+  lines = contents.parts('\n')
+  any at in 0..lines.size - 1 { is_line_for(lines[at], id, payload) }
+}
+
+pub spec fn lacks_record(contents: [u8], id: Int) -> Bool {
+  every payload: List<u8> { not has_record(contents, id, payload) }
+}
+
 data Record { id: Int, payload: [u8] }
 
 // Takes a line without its line feed, and returns none if it's damaged.
 fn decode(line: [u8]) -> Record? {
-  claim if result is not none {
-    line.cut(' ') is (checksum, some(body)) and checksum.parse_digits(16) == crc.crc32c(0, body)
+  claim if result is some(record) { is_line_for(line, record.id, record.payload) }
+  claim every id: Int {
+    every payload: List<u8> {
+      if is_line_for(line, id, payload) { result is some(record) and record.id == id }
+    }
   }
 
   (checksum, some(body)) = line.cut(' ') else return none
@@ -34,10 +56,30 @@ fn decode(line: [u8]) -> Record? {
 // Returns the payload for each of a segment's ids in turn, or none if it's damaged or missing.
 pub fn payloads(contents: [u8], ids: Span) -> List<[u8]?> {
   claim result.size == ids.count()
+  claim every index, found in result {
+    match found {
+      some(payload) => has_record(contents, ids.first + index, payload)
+      none => lacks_record(contents, ids.first + index)
+    }
+  }
 
   var found = List<[u8]?>.filled(ids.count(), none)
-  (lines, some(_)) = contents.cut_last('\n') else return found
+  (lines, some(torn)) = contents.cut_last('\n') else return found
+
+  prove contents == lines + ['\n'] + torn
+  spec all = lines.parts('\n')
+  spec var done = 0
   for line in lines.split('\n') {
+    invariant 0 <= done <= all.size and _rest.remaining() == all[done..]
+    invariant every index, entry in found {
+      if entry is none {
+        every at in 0..done {
+          every payload: List<u8> { not is_line_for(all[at], ids.first + index, payload) }
+        }
+      }
+    }
+
+    spec done += 1
     if decode(line) is some(record) and ids.first <= record.id <= ids.last {
       found[record.id - ids.first] = record.payload
     }
