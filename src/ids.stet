@@ -9,6 +9,8 @@ pub data Span { first: Id, last: Id } where first <= last
 
 pub fn Span.count(self) -> Size { @last - @first + 1 }
 
+pub spec fn Span.has(self, id: Int) -> Bool { @first <= id <= @last }
+
 pub Span is Bytes
 
 pub Span is Shown {
@@ -110,12 +112,21 @@ pub fn IdSet.gaps_in(self, range: Span) -> List<Span> {
     is_among(result, id) == (range.first <= id <= range.last and not @has(id))
   }
 
+  claim every j in 0..result.size {
+    every i in 0..j { result[i].last < result[j].first }
+  }
+
   proof runs_are_apart(@runs)
   var gaps = List<Span>(), next = range.first
   start = @runs.partition_point(run => run.last < range.first)
   for at in start..@runs.size {
     invariant range.first <= next <= range.last
     invariant every i in 0..at { @runs[i].last < next }
+    invariant every gap in gaps { gap.last < next }
+    invariant every j in 0..gaps.size {
+      every i in 0..j { gaps[i].last < gaps[j].first }
+    }
+
     invariant every i in at..@runs.size { next <= @runs[i].last }
     invariant every id: Int {
       is_among(gaps, id) == (range.first <= id < next and not @has(id))

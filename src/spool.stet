@@ -282,10 +282,56 @@ pub fn Spool.read_waiting<E>(
   limit: Size?,
   hand_out: fn(Id, [u8]) fails E,
 ) -> IdSet {
+  // It's one call of read_segments, on the saved manifest and this uploader's acknowledgments.
+  claim Spool.read_segments.calls.size <= 1
+  claim if succeeds {
+    last Spool.read_segments returned damaged and damaged == result
+  }
+
+  claim before Spool.read_segments(_, manifest, acknowledged, start, most, _) {
+    last Spool.load returned loaded
+      and identical(loaded, manifest)
+      and loaded.uploaders.get(name) == acknowledged
+      and start == after
+      and most == limit
+  }
+
   manifest = @load()
   acknowledged = manifest.uploaders.get(name) else fail Refusal.unknown_uploader(name)
+  @read_segments(manifest, acknowledged, after, limit, hand_out)
+}
+
+fn Spool.read_segments<E>(
+  self,
+  manifest: Manifest,
+  acknowledged: IdSet,
+  after: Size,
+  limit: Size?,
+  hand_out: fn(Id, [u8]) fails E,
+) -> IdSet {
+  // It hands out only waiting records, each once and in order, and no more than the limit.
+  claim before deliver(id, _, _) {
+    id > after and manifest.holds(id) and not acknowledged.has(id)
+  }
+
+  claim before deliver(id, _, _) { all_delivered_before(id) }
+  claim before deliver(_, _, _) { limit is not some(most) or deliver.calls.size < most }
+
+  // Each is a whole line of its own segment, with that id and a correct checksum.
+  claim before deliver(id, payload, _) {
+    last Spool.contents(_, segment) returned some(contents)
+      and manifest.segments.has(segment)
+      and segment.ids.has(id)
+      and records.has_record(contents, id, payload)
+  }
+
   var count = 0, damaged = List<Span>()
-  for segment in manifest.segments {
+  for at, segment in manifest.segments {
+    invariant count == deliver.calls.size and (limit is not some(most) or count <= most)
+    invariant if at < manifest.segments.size {
+      all_delivered_before(manifest.segments[at].ids.first)
+    }
+
     if count == limit { break }
     if segment.ids.last <= after { continue }
     waiting = acknowledged.gaps_in(Span {
@@ -297,19 +343,29 @@ pub fn Spool.read_waiting<E>(
 
     contents = @contents(segment) else {
       // Unless it was acknowledged and deleted while we were reading, it has been lost.
-      if @load().segments.any(kept => kept.ids.first == segment.ids.first) {
-        damaged.extend(waiting)
-      }
-
+      if @still_lists(segment) { damaged.extend(waiting) }
       continue
     }
 
     payloads = records.payloads(contents, segment.ids)
-    for span in waiting {
-      for id in span.first..=span.last {
+    prove every span in waiting {
+      is_among(waiting, span.first) and is_among(waiting, span.last)
+    }
+
+    for index, span in waiting {
+      invariant count == deliver.calls.size and (limit is not some(most) or count <= most)
+      invariant all_delivered_before(
+        if index < waiting.size { waiting[index].first } else { segment.ids.last + 1 }
+      )
+
+      for id in span.first..span.last + 1 {
+        invariant count == deliver.calls.size and (limit is not some(most) or count <= most)
+        invariant all_delivered_before(id)
+
+        prove is_among(waiting, id)
         if count == limit { break }
         if payloads[id - segment.ids.first] is some(payload) {
-          hand_out(id, payload)
+          deliver(id, payload, hand_out)
           count += 1
         } else {
           damaged.push(Span { first: id, last: id })
@@ -321,8 +377,30 @@ pub fn Spool.read_waiting<E>(
   IdSet.of(damaged)
 }
 
+// A claim can't name the calls of a parameter, so every record goes out through here.
+fn deliver<E>(id: Id, payload: [u8], hand_out: fn(Id, [u8]) fails E) { hand_out(id, payload) }
+
+spec fn all_delivered_before(id: Int) -> Bool {
+  every deliver(earlier, _, _) returned _ { earlier < id }
+}
+
+fn Spool.still_lists(self, segment: Segment) -> Bool {
+  @load().segments.any(kept => kept.ids.first == segment.ids.first)
+}
+
 // Returns as many of the segment's confirmed bytes as its file has, or none if it's missing.
 fn Spool.contents(self, segment: Segment) -> List<u8>? {
+  claim never uses files except [files.read]
+  claim before io.open(path) { path == @segment_path(segment.ids.first) }
+  claim if succeeds and result is none { io.open failed io.Error { reason: :missing, .. } }
+  claim every stored: List<u8> {
+    if succeeds
+        and result is some(confirmed)
+        and io.holds(@segment_path(segment.ids.first).display(), stored) {
+      confirmed == stored[..min(stored.size, segment.size)]
+    }
+  }
+
   file = try @open(segment)
   var contents = List.filled(segment.size, u8(0))
   size = file.read_at(0, edit contents)
