@@ -122,11 +122,6 @@ pub fn IdSet.gaps_in(self, range: Span) -> List<Span> {
   for at in start..@runs.size {
     invariant range.first <= next <= range.last
     invariant every i in 0..at { @runs[i].last < next }
-    invariant every gap in gaps { gap.last < next }
-    invariant every j in 0..gaps.size {
-      every i in 0..j { gaps[i].last < gaps[j].first }
-    }
-
     invariant every i in at..@runs.size { next <= @runs[i].last }
     invariant every id: Int {
       is_among(gaps, id) == (range.first <= id < next and not @has(id))

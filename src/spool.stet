@@ -325,12 +325,17 @@ fn Spool.read_segments<E>(
       and records.has_record(contents, id, payload)
   }
 
+  // It passes over no waiting record in silence, and calls none damaged that isn't.
+  claim if succeeds {
+    is_read_before(manifest.last_id + 1, manifest, acknowledged, after, limit, result.runs)
+  }
+
   var count = 0, damaged = List<Span>()
   for at, segment in manifest.segments {
+    spec next = manifest.segments.get(at)?.ids.first else manifest.last_id + 1
+
     invariant count == deliver.calls.size and (limit is not some(most) or count <= most)
-    invariant if at < manifest.segments.size {
-      all_delivered_before(manifest.segments[at].ids.first)
-    }
+    invariant is_read_before(next, manifest, acknowledged, after, limit, damaged)
 
     if count == limit { break }
     if segment.ids.last <= after { continue }
@@ -353,14 +358,14 @@ fn Spool.read_segments<E>(
     }
 
     for index, span in waiting {
+      spec first = waiting.get(index)?.first else segment.ids.last + 1
+
       invariant count == deliver.calls.size and (limit is not some(most) or count <= most)
-      invariant all_delivered_before(
-        if index < waiting.size { waiting[index].first } else { segment.ids.last + 1 }
-      )
+      invariant is_read_before(first, manifest, acknowledged, after, limit, damaged)
 
       for id in span.first..span.last + 1 {
         invariant count == deliver.calls.size and (limit is not some(most) or count <= most)
-        invariant all_delivered_before(id)
+        invariant is_read_before(id, manifest, acknowledged, after, limit, damaged)
 
         prove is_among(waiting, id)
         if count == limit { break }
@@ -384,7 +389,46 @@ spec fn all_delivered_before(id: Int) -> Bool {
   every deliver(earlier, _, _) returned _ { earlier < id }
 }
 
+// Whether a read has accounted for each waiting record before `next`, and has only called a record
+// damaged if it's waiting and couldn't be read.
+spec fn is_read_before(
+  next: Int,
+  manifest: Manifest,
+  acknowledged: IdSet,
+  after: Int,
+  limit: Size?,
+  damaged: [Span],
+) -> Bool {
+  all_delivered_before(next) and every id: Int {
+    is_waiting = id > after and manifest.holds(id) and not acknowledged.has(id)
+    if is_among(damaged, id) {
+      is_waiting and was_unreadable(id)
+    } else {
+      not is_waiting or id >= next or is_dealt_with(id, limit)
+    }
+  }
+}
+
+// It was handed out, it's past the limit, or its segment was released during the read.
+spec fn is_dealt_with(id: Int, limit: Size?) -> Bool {
+  (any deliver(delivered, _, _) returned _ { delivered == id })
+    or (limit is some(most) and deliver.calls.size == most and all_delivered_before(id))
+    or any Spool.still_lists(_, segment) returned false { segment.ids.has(id) }
+}
+
+// Its segment's file is missing, or has no intact line for it.
+spec fn was_unreadable(id: Int) -> Bool {
+  any Spool.contents(_, segment) returned found {
+    segment.ids.has(id) and (found is not some(contents) or records.lacks_record(contents, id))
+  }
+}
+
 fn Spool.still_lists(self, segment: Segment) -> Bool {
+  claim if succeeds {
+    last Spool.load returned now
+      and result == any kept in now.segments { kept.ids.first == segment.ids.first }
+  }
+
   @load().segments.any(kept => kept.ids.first == segment.ids.first)
 }
 
