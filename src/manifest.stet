@@ -198,6 +198,12 @@ pub fn Manifest.release_delivered(edit self) {
 
   claim every segment in @segments { (old @segments).has(segment) }
   claim identical(@uploaders, old @uploaders) and @last_id == old @last_id
+  claim every segment in old @segments {
+    every id: Int {
+      if segment.ids.has(id) and @is_new_to_all(id) { @segments.has(segment) }
+    }
+  }
+
   claim every id: Int {
     if (old self).holds(id) and @is_new_to_all(id) { @holds(id) }
   }

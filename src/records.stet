@@ -6,6 +6,7 @@
 // each line has its own id, damage to one doesn't hide those that come after it.
 must only panic explicitly
 
+import codec
 import crc
 import ./ids { Id, Span }
 
@@ -13,8 +14,21 @@ import ./ids { Id, Span }
 pub fn encode(id: Id, payload: [u8]) -> List<u8> {
   require not payload.has('\n')
 
+  // It's one whole line, which reads back as this record.
+  claim result.last() == '\n' and not result[..result.size - 1].has('\n')
+  claim is_line_for(result[..result.size - 1], id, payload)
+
   body = concat(["{id}\t", payload])
-  concat([crc.crc32c(0, body).hex(8), " ", body, "\n"])
+  checksum = crc.crc32c(0, body)
+  digits = codec.hex(checksum.be_bytes())
+  proof codec.hex_digits_match_bytes(checksum.be_bytes())
+  prove value_of_digits(digits, 16) == checksum by { unfold value_of_digits(digits, 16) 9 }
+  prove every c in digits.bytes { digit_of(c) < 16 }
+  proof decimal_back(id)
+  prove body == decimal(id) + ['\t'] + payload
+  line = concat([digits, " ", body, "\n"])
+  prove line[..line.size - 1] == digits.bytes + [' '] + body
+  line
 }
 
 // Whether this line, without its line feed, has the id and the payload under a correct checksum.
@@ -34,6 +48,21 @@ pub spec fn has_record(contents: [u8], id: Int, payload: [u8]) -> Bool {
 
 pub spec fn lacks_record(contents: [u8], id: Int) -> Bool {
   every payload: List<u8> { not has_record(contents, id, payload) }
+}
+
+// After whole lines, one more adds its record and keeps theirs.
+pub proof fn adding_a_line(lines: [u8], line: [u8], id: Int, payload: [u8]) {
+  require lines.is_empty() or lines.last() == '\n'
+  require line.last() == '\n', not line[..line.size - 1].has('\n')
+  require is_line_for(line[..line.size - 1], id, payload)
+  claim has_record(lines + line, id, payload)
+  claim every earlier: Int {
+    every kept: List<u8> {
+      if has_record(lines, earlier, kept) { has_record(lines + line, earlier, kept) }
+    }
+  }
+
+  if lines.size > 0 { parts_join(lines[..lines.size - 1], '\n', []) }
 }
 
 data Record { id: Int, payload: [u8] }

@@ -176,6 +176,13 @@ pub fn Spool.append(self, payloads: [[u8]]) -> Span {
       and result.last == loaded.last_id + payloads.size
   }
 
+  // By then, each payload has been written under its id, in the segment that lists it.
+  claim before Spool.save(manifest: saved) {
+    every index, payload in payloads {
+      is_written(saved, saved.last_id - payloads.size + 1 + index, payload)
+    }
+  }
+
   // It never writes over a confirmed record, or cuts one off.
   claim before Spool.write(_, piece) {
     last Spool.load returned loaded and loaded.is_unused(piece.place)
@@ -188,19 +195,58 @@ pub fn Spool.append(self, payloads: [[u8]]) -> Span {
 }
 
 fn Spool.write_records(self, edit manifest: Manifest, payloads: [[u8]]) -> Span {
+  claim if succeeds {
+    every index, payload in payloads {
+      is_written(manifest, old manifest.last_id + 1 + index, payload)
+    }
+  }
+
   first = manifest.last_id + 1
   is_open = manifest.open_segment() is some(segment) and @ends_cleanly(segment)
-  for piece in lay_out(edit manifest, payloads, is_open) { @write(piece) }
+  pieces = lay_out(edit manifest, payloads, is_open)
+  for at, piece in pieces {
+    invariant every done in 0..at {
+      any Spool.write(_, written) returned _ { identical(written, pieces[done]) }
+    }
+
+    @write(piece)
+  }
+
   Span { first, last: manifest.last_id }
+}
+
+spec fn is_written(manifest: Manifest, id: Int, payload: [u8]) -> Bool {
+  any segment in manifest.segments {
+    any Spool.write(_, piece) returned _ { piece.stores(segment, id, payload) }
+  }
 }
 
 // The part of a batch that goes in one segment.
 data Piece { place: Place, lines: List<u8> }
 
+// Whether the piece has this record, and ends just where the segment that lists it does.
+spec fn Piece.stores(self, segment: Segment, id: Int, payload: [u8]) -> Bool {
+  @ends(segment) and segment.ids.has(id) and records.has_record(@lines, id, payload)
+}
+
+spec fn Piece.ends(self, segment: Segment) -> Bool {
+  segment.ids.first == @place.segment and segment.size == @place.at + @lines.size
+}
+
 // Lists the payloads in the manifest, and returns what has to be written for that to be true.
 fn lay_out(edit manifest: Manifest, payloads: [[u8]], is_open: Bool) -> List<Piece> {
   claim every piece in result { (old manifest).is_unused(piece.place) }
   claim end_last_segments(result, manifest.segments)
+  claim every index, payload in payloads {
+    any at, piece in result {
+      piece.stores(
+        manifest.segments[manifest.segments.size - result.size + at],
+        old manifest.last_id + 1 + index,
+        payload,
+      )
+    }
+  }
+
   claim manifest.last_id == old manifest.last_id + payloads.size
   claim identical(manifest.uploaders, old manifest.uploaders)
   claim every id in old manifest.last_id + 1..=manifest.last_id {
@@ -221,6 +267,17 @@ fn lay_out(edit manifest: Manifest, payloads: [[u8]], is_open: Bool) -> List<Pie
     invariant manifest.segments.size >= old manifest.segments.size
     invariant every at, segment in old manifest.segments { manifest.segments[at].contains(segment) }
     invariant end_last_segments(pieces, manifest.segments)
+    invariant every piece in pieces { piece.lines.last() == '\n' }
+    invariant every done in 0..index {
+      any at, piece in pieces {
+        piece.stores(
+          manifest.segments[manifest.segments.size - pieces.size + at],
+          first + done,
+          payloads[done],
+        )
+      }
+    }
+
     invariant if index == 0 {
       identical(manifest, old manifest) and pieces.is_empty()
     } else {
@@ -230,7 +287,13 @@ fn lay_out(edit manifest: Manifest, payloads: [[u8]], is_open: Bool) -> List<Pie
     line = records.encode(first + index, payload)
     place = manifest.append(line.size, may_extend: is_open or index > 0)
     if index == 0 or place.segment == manifest.last_id { pieces.push(Piece { place, lines: [] }) }
+    proof records.adding_a_line(pieces[pieces.size - 1].lines, line, first + index, payload)
     pieces[pieces.size - 1].lines.extend(line)
+    prove pieces[pieces.size - 1].stores(
+      manifest.segments[manifest.segments.size - 1],
+      first + index,
+      payload,
+    )
   }
 
   pieces
@@ -238,10 +301,8 @@ fn lay_out(edit manifest: Manifest, payloads: [[u8]], is_open: Bool) -> List<Pie
 
 // Whether the last few segments have a piece each, which ends just where that segment does.
 spec fn end_last_segments(pieces: [Piece], segments: [Segment]) -> Bool {
-  pieces.size <= segments.size and every index, piece in pieces {
-    segment = segments[segments.size - pieces.size + index]
-    segment.ids.first == piece.place.segment and segment.size == piece.place.at + piece.lines.size
-  }
+  pieces.size <= segments.size
+    and every index, piece in pieces { piece.ends(segments[segments.size - pieces.size + index]) }
 }
 
 fn Spool.write(self, piece: Piece) {
