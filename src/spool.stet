@@ -3,11 +3,14 @@
 // Replacing the manifest is the only way that anything takes effect, and it's atomic. So each
 // change happens completely or not at all, and a crash leaves nothing that needs repair. Records
 // are synced before the manifest lists them, and bytes that it doesn't list are never read.
+part reading
+
 import bytes
 import crc
 import io
+import ./batch { Piece, lay_out }
 import ./ids { Id, IdSet, Span, is_among }
-import ./manifest { Manifest, Name, Place, Refusal, Segment, SegmentLimit }
+import ./manifest { Manifest, Name, Refusal, Segment, SegmentLimit }
 import ./records
 
 pub type Problem = no_spool | damaged_manifest | lost_manifest | other_limit(SegmentLimit)
@@ -221,90 +224,6 @@ spec fn is_written(manifest: Manifest, id: Int, payload: [u8]) -> Bool {
   }
 }
 
-// The part of a batch that goes in one segment.
-data Piece { place: Place, lines: List<u8> }
-
-// Whether the piece has this record, and ends just where the segment that lists it does.
-spec fn Piece.stores(self, segment: Segment, id: Int, payload: [u8]) -> Bool {
-  @ends(segment) and segment.ids.has(id) and records.has_record(@lines, id, payload)
-}
-
-spec fn Piece.ends(self, segment: Segment) -> Bool {
-  segment.ids.first == @place.segment and segment.size == @place.at + @lines.size
-}
-
-// Lists the payloads in the manifest, and returns what has to be written for that to be true.
-fn lay_out(edit manifest: Manifest, payloads: [[u8]], is_open: Bool) -> List<Piece> {
-  claim every piece in result { (old manifest).is_unused(piece.place) }
-  claim end_last_segments(result, manifest.segments)
-  claim every index, payload in payloads {
-    any at, piece in result {
-      piece.stores(
-        manifest.segments[manifest.segments.size - result.size + at],
-        old manifest.last_id + 1 + index,
-        payload,
-      )
-    }
-  }
-
-  claim manifest.last_id == old manifest.last_id + payloads.size
-  claim identical(manifest.uploaders, old manifest.uploaders)
-  claim every id in old manifest.last_id + 1..=manifest.last_id {
-    manifest.holds(id) and manifest.is_new_to_all(id)
-  }
-
-  claim every segment in old manifest.segments {
-    any kept in manifest.segments { kept.contains(segment) }
-  }
-
-  var pieces = List<Piece>()
-  first = manifest.last_id + 1
-  for index, payload in payloads {
-    invariant manifest.last_id == old manifest.last_id + index
-    invariant every piece in pieces { (old manifest).is_unused(piece.place) }
-    invariant identical(manifest.uploaders, old manifest.uploaders)
-    invariant every id in old manifest.last_id + 1..=manifest.last_id { manifest.holds(id) }
-    invariant manifest.segments.size >= old manifest.segments.size
-    invariant every at, segment in old manifest.segments { manifest.segments[at].contains(segment) }
-    invariant end_last_segments(pieces, manifest.segments)
-    invariant every piece in pieces { piece.lines.last() == '\n' }
-    invariant every done in 0..index {
-      any at, piece in pieces {
-        piece.stores(
-          manifest.segments[manifest.segments.size - pieces.size + at],
-          first + done,
-          payloads[done],
-        )
-      }
-    }
-
-    invariant if index == 0 {
-      identical(manifest, old manifest) and pieces.is_empty()
-    } else {
-      pieces.size > 0
-    }
-
-    line = records.encode(first + index, payload)
-    place = manifest.append(line.size, may_extend: is_open or index > 0)
-    if index == 0 or place.segment == manifest.last_id { pieces.push(Piece { place, lines: [] }) }
-    proof records.adding_a_line(pieces[pieces.size - 1].lines, line, first + index, payload)
-    pieces[pieces.size - 1].lines.extend(line)
-    prove pieces[pieces.size - 1].stores(
-      manifest.segments[manifest.segments.size - 1],
-      first + index,
-      payload,
-    )
-  }
-
-  pieces
-}
-
-// Whether the last few segments have a piece each, which ends just where that segment does.
-spec fn end_last_segments(pieces: [Piece], segments: [Segment]) -> Bool {
-  pieces.size <= segments.size
-    and every index, piece in pieces { piece.ends(segments[segments.size - pieces.size + index]) }
-}
-
 fn Spool.write(self, piece: Piece) {
   claim if succeeds { io.File.write_at returned _ and io.File.sync returned _ }
   claim before io.File.write_at(_, _, _) { not io.File.sync called }
@@ -331,186 +250,6 @@ fn Spool.write(self, piece: Piece) {
 fn Spool.ends_cleanly(self, segment: Segment) -> Bool {
   file = @open(segment) else return false
   file.read_exact(segment.size - 1, 1) is some(['\n'])
-}
-
-// Calls `hand_out` with each record that the uploader is waiting for, in order, starting past the
-// id `after` and stopping at `limit` records. Returns the ids that it passed over because they're
-// damaged. It takes no lock, so a slow uploader holds nobody up.
-pub fn Spool.read_waiting<E>(
-  self,
-  name: Name,
-  after: Size,
-  limit: Size?,
-  hand_out: fn(Id, [u8]) fails E,
-) -> IdSet {
-  // It's one call of read_segments, on the saved manifest and this uploader's acknowledgments.
-  claim Spool.read_segments.calls.size <= 1
-  claim if succeeds {
-    last Spool.read_segments returned damaged and damaged == result
-  }
-
-  claim before Spool.read_segments(_, manifest, acknowledged, start, most, _) {
-    last Spool.load returned loaded
-      and identical(loaded, manifest)
-      and loaded.uploaders.get(name) == acknowledged
-      and start == after
-      and most == limit
-  }
-
-  manifest = @load()
-  acknowledged = manifest.uploaders.get(name) else fail Refusal.unknown_uploader(name)
-  @read_segments(manifest, acknowledged, after, limit, hand_out)
-}
-
-fn Spool.read_segments<E>(
-  self,
-  manifest: Manifest,
-  acknowledged: IdSet,
-  after: Size,
-  limit: Size?,
-  hand_out: fn(Id, [u8]) fails E,
-) -> IdSet {
-  // It hands out only waiting records, each once and in order, and no more than the limit.
-  claim before deliver(id, _, _) {
-    id > after and manifest.holds(id) and not acknowledged.has(id)
-  }
-
-  claim before deliver(id, _, _) { all_delivered_before(id) }
-  claim before deliver(_, _, _) { limit is not some(most) or deliver.calls.size < most }
-
-  // Each is a whole line of its own segment, with that id and a correct checksum.
-  claim before deliver(id, payload, _) {
-    last Spool.contents(_, segment) returned some(contents)
-      and manifest.segments.has(segment)
-      and segment.ids.has(id)
-      and records.has_record(contents, id, payload)
-  }
-
-  // It passes over no waiting record in silence, and calls none damaged that isn't.
-  claim if succeeds {
-    is_read_before(manifest.last_id + 1, manifest, acknowledged, after, limit, result.runs)
-  }
-
-  var count = 0, damaged = List<Span>()
-  for at, segment in manifest.segments {
-    spec next = manifest.segments.get(at)?.ids.first else manifest.last_id + 1
-
-    invariant count == deliver.calls.size and (limit is not some(most) or count <= most)
-    invariant is_read_before(next, manifest, acknowledged, after, limit, damaged)
-
-    if count == limit { break }
-    if segment.ids.last <= after { continue }
-    waiting = acknowledged.gaps_in(Span {
-      first: max(segment.ids.first, after + 1),
-      last: segment.ids.last,
-    })
-
-    if waiting.is_empty() { continue }
-
-    contents = @contents(segment) else {
-      // Unless it was acknowledged and deleted while we were reading, it has been lost.
-      if @still_lists(segment) { damaged.extend(waiting) }
-      continue
-    }
-
-    payloads = records.payloads(contents, segment.ids)
-    prove every span in waiting {
-      is_among(waiting, span.first) and is_among(waiting, span.last)
-    }
-
-    for index, span in waiting {
-      spec first = waiting.get(index)?.first else segment.ids.last + 1
-
-      invariant count == deliver.calls.size and (limit is not some(most) or count <= most)
-      invariant is_read_before(first, manifest, acknowledged, after, limit, damaged)
-
-      for id in span.first..span.last + 1 {
-        invariant count == deliver.calls.size and (limit is not some(most) or count <= most)
-        invariant is_read_before(id, manifest, acknowledged, after, limit, damaged)
-
-        prove is_among(waiting, id)
-        if count == limit { break }
-        if payloads[id - segment.ids.first] is some(payload) {
-          deliver(id, payload, hand_out)
-          count += 1
-        } else {
-          damaged.push(Span { first: id, last: id })
-        }
-      }
-    }
-  }
-
-  IdSet.of(damaged)
-}
-
-// A claim can't name the calls of a parameter, so every record goes out through here.
-fn deliver<E>(id: Id, payload: [u8], hand_out: fn(Id, [u8]) fails E) { hand_out(id, payload) }
-
-spec fn all_delivered_before(id: Int) -> Bool {
-  every deliver(earlier, _, _) returned _ { earlier < id }
-}
-
-// Whether a read has accounted for each waiting record before `next`, and has only called a record
-// damaged if it's waiting and couldn't be read.
-spec fn is_read_before(
-  next: Int,
-  manifest: Manifest,
-  acknowledged: IdSet,
-  after: Int,
-  limit: Size?,
-  damaged: [Span],
-) -> Bool {
-  all_delivered_before(next) and every id: Int {
-    is_waiting = id > after and manifest.holds(id) and not acknowledged.has(id)
-    if is_among(damaged, id) {
-      is_waiting and was_unreadable(id)
-    } else {
-      not is_waiting or id >= next or is_dealt_with(id, limit)
-    }
-  }
-}
-
-// It was handed out, it's past the limit, or its segment was released during the read.
-spec fn is_dealt_with(id: Int, limit: Size?) -> Bool {
-  (any deliver(delivered, _, _) returned _ { delivered == id })
-    or (limit is some(most) and deliver.calls.size == most and all_delivered_before(id))
-    or any Spool.still_lists(_, segment) returned false { segment.ids.has(id) }
-}
-
-// Its segment's file is missing, or has no intact line for it.
-spec fn was_unreadable(id: Int) -> Bool {
-  any Spool.contents(_, segment) returned found {
-    segment.ids.has(id) and (found is not some(contents) or records.lacks_record(contents, id))
-  }
-}
-
-fn Spool.still_lists(self, segment: Segment) -> Bool {
-  claim if succeeds {
-    last Spool.load returned now
-      and result == any kept in now.segments { kept.ids.first == segment.ids.first }
-  }
-
-  @load().segments.any(kept => kept.ids.first == segment.ids.first)
-}
-
-// Returns as many of the segment's confirmed bytes as its file has, or none if it's missing.
-fn Spool.contents(self, segment: Segment) -> List<u8>? {
-  claim never uses files except [files.read]
-  claim before io.open(path) { path == @segment_path(segment.ids.first) }
-  claim if succeeds and result is none { io.open failed io.Error { reason: :missing, .. } }
-  claim every stored: List<u8> {
-    if succeeds
-        and result is some(confirmed)
-        and io.holds(@segment_path(segment.ids.first).display(), stored) {
-      confirmed == stored[..min(stored.size, segment.size)]
-    }
-  }
-
-  file = try @open(segment)
-  var contents = List.filled(segment.size, u8(0))
-  size = file.read_at(0, edit contents)
-  contents.truncate(size)
-  contents
 }
 
 // Returns none if the file is missing.

@@ -1,0 +1,182 @@
+// Hands out an uploader's waiting records.
+part of spool
+
+// Calls `hand_out` with each record that the uploader is waiting for, in order, starting past the
+// id `after` and stopping at `limit` records. Returns the ids that it passed over because they're
+// damaged. It takes no lock, so a slow uploader holds nobody up.
+pub fn Spool.read_waiting<E>(
+  self,
+  name: Name,
+  after: Size,
+  limit: Size?,
+  hand_out: fn(Id, [u8]) fails E,
+) -> IdSet {
+  // It's one call of read_segments, on the saved manifest and this uploader's acknowledgments.
+  claim Spool.read_segments.calls.size <= 1
+  claim if succeeds {
+    last Spool.read_segments returned damaged and damaged == result
+  }
+
+  claim before Spool.read_segments(_, manifest, acknowledged, start, most, _) {
+    last Spool.load returned loaded
+      and identical(loaded, manifest)
+      and loaded.uploaders.get(name) == acknowledged
+      and start == after
+      and most == limit
+  }
+
+  manifest = @load()
+  acknowledged = manifest.uploaders.get(name) else fail Refusal.unknown_uploader(name)
+  @read_segments(manifest, acknowledged, after, limit, hand_out)
+}
+
+fn Spool.read_segments<E>(
+  self,
+  manifest: Manifest,
+  acknowledged: IdSet,
+  after: Size,
+  limit: Size?,
+  hand_out: fn(Id, [u8]) fails E,
+) -> IdSet {
+  // It hands out only waiting records, each once and in order, and no more than the limit.
+  claim before deliver(id, _, _) {
+    id > after and manifest.holds(id) and not acknowledged.has(id)
+  }
+
+  claim before deliver(id, _, _) { all_delivered_before(id) }
+  claim before deliver(_, _, _) { limit is not some(most) or deliver.calls.size < most }
+
+  // Each is a whole line of its own segment, with that id and a correct checksum.
+  claim before deliver(id, payload, _) {
+    last Spool.contents(_, segment) returned some(contents)
+      and manifest.segments.has(segment)
+      and segment.ids.has(id)
+      and records.has_record(contents, id, payload)
+  }
+
+  // It passes over no waiting record in silence, and calls none damaged that isn't.
+  claim if succeeds {
+    is_read_before(manifest.last_id + 1, manifest, acknowledged, after, limit, result.runs)
+  }
+
+  var count = 0, damaged = List<Span>()
+  for at, segment in manifest.segments {
+    spec next = manifest.segments.get(at)?.ids.first else manifest.last_id + 1
+
+    invariant count == deliver.calls.size and (limit is not some(most) or count <= most)
+    invariant is_read_before(next, manifest, acknowledged, after, limit, damaged)
+
+    if count == limit { break }
+    if segment.ids.last <= after { continue }
+    waiting = acknowledged.gaps_in(Span {
+      first: max(segment.ids.first, after + 1),
+      last: segment.ids.last,
+    })
+
+    if waiting.is_empty() { continue }
+
+    contents = @contents(segment) else {
+      // Unless it was acknowledged and deleted while we were reading, it has been lost.
+      if @still_lists(segment) { damaged.extend(waiting) }
+      continue
+    }
+
+    payloads = records.payloads(contents, segment.ids)
+    prove every span in waiting {
+      is_among(waiting, span.first) and is_among(waiting, span.last)
+    }
+
+    for index, span in waiting {
+      spec first = waiting.get(index)?.first else segment.ids.last + 1
+
+      invariant count == deliver.calls.size and (limit is not some(most) or count <= most)
+      invariant is_read_before(first, manifest, acknowledged, after, limit, damaged)
+
+      for id in span.first..span.last + 1 {
+        invariant count == deliver.calls.size and (limit is not some(most) or count <= most)
+        invariant is_read_before(id, manifest, acknowledged, after, limit, damaged)
+
+        prove is_among(waiting, id)
+        if count == limit { break }
+        if payloads[id - segment.ids.first] is some(payload) {
+          deliver(id, payload, hand_out)
+          count += 1
+        } else {
+          damaged.push(Span { first: id, last: id })
+        }
+      }
+    }
+  }
+
+  IdSet.of(damaged)
+}
+
+// A claim can't name the calls of a parameter, so every record goes out through here.
+fn deliver<E>(id: Id, payload: [u8], hand_out: fn(Id, [u8]) fails E) { hand_out(id, payload) }
+
+spec fn all_delivered_before(id: Int) -> Bool {
+  every deliver(earlier, _, _) returned _ { earlier < id }
+}
+
+// Whether a read has accounted for each waiting record before `next`, and has only called a record
+// damaged if it's waiting and couldn't be read.
+spec fn is_read_before(
+  next: Int,
+  manifest: Manifest,
+  acknowledged: IdSet,
+  after: Int,
+  limit: Size?,
+  damaged: [Span],
+) -> Bool {
+  all_delivered_before(next) and every id: Int {
+    is_waiting = id > after and manifest.holds(id) and not acknowledged.has(id)
+    if is_among(damaged, id) {
+      is_waiting and was_unreadable(id)
+    } else {
+      not is_waiting or id >= next or is_dealt_with(id, limit)
+    }
+  }
+}
+
+// It was handed out, it's past the limit, or its segment was released during the read.
+spec fn is_dealt_with(id: Int, limit: Size?) -> Bool {
+  (any deliver(delivered, _, _) returned _ { delivered == id })
+    or (limit is some(most) and deliver.calls.size == most and all_delivered_before(id))
+    or any Spool.still_lists(_, segment) returned false { segment.ids.has(id) }
+}
+
+// Its segment's file is missing, or has no intact line for it.
+spec fn was_unreadable(id: Int) -> Bool {
+  any Spool.contents(_, segment) returned found {
+    segment.ids.has(id) and (found is not some(contents) or records.lacks_record(contents, id))
+  }
+}
+
+fn Spool.still_lists(self, segment: Segment) -> Bool {
+  claim if succeeds {
+    last Spool.load returned now
+      and result == any kept in now.segments { kept.ids.first == segment.ids.first }
+  }
+
+  @load().segments.any(kept => kept.ids.first == segment.ids.first)
+}
+
+// Returns as many of the segment's confirmed bytes as its file has, or none if it's missing.
+fn Spool.contents(self, segment: Segment) -> List<u8>? {
+  claim never uses files except [files.read]
+  claim before io.open(path) { path == @segment_path(segment.ids.first) }
+  claim if succeeds and result is none { io.open failed io.Error { reason: :missing, .. } }
+  claim every stored: List<u8> {
+    if succeeds
+        and result is some(confirmed)
+        and io.holds(@segment_path(segment.ids.first).display(), stored) {
+      confirmed == stored[..min(stored.size, segment.size)]
+    }
+  }
+
+  file = try @open(segment)
+  var contents = List.filled(segment.size, u8(0))
+  size = file.read_at(0, edit contents)
+  contents.truncate(size)
+  contents
+}
