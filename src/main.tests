@@ -52,11 +52,27 @@ test "init and add are safe to repeat" with scenarios {
   })
 }
 
+test "a new spool has 1 MiB segments, and keeps its records for the first uploader" with scenarios {
+  scenarios.run(main, autostart: false, () => {
+    perform("init bus")
+    perform("init bus --segment-bytes 1048576")
+    perform("append bus", "a\n")
+    expect output_of("status bus")
+      == "1 record appended\nsegment 1: 13 bytes, kept for the first uploader\n"
+
+    perform("add bus city")
+    expect output_of("read bus city") == "1\ta\n"
+  })
+}
+
 test "a wrong folder, name or size is refused" with scenarios {
   with_spool(() => {
     expect run_command("status tram") == refusal(1, "there's no spool in that folder")
     expect run_command("add tram city") == refusal(1, "there's no spool in that folder")
+    expect run_command("append tram") == refusal(1, "there's no spool in that folder")
+    expect run_command("read bus City") == refusal(1, "there's no uploader named City")
     expect run_command("add bus 'two words'").exit_code == 2
+    expect run_command("add bus 'bell\u{7}'").exit_code == 2
     expect run_command("add bus ''").exit_code == 2
     expect run_command("init tram --segment-bytes 0").exit_code == 2
   })
@@ -170,6 +186,12 @@ test "damaged records are named, and the others are still handed out" with scena
     remove_file(segment_file(3))
     expect run_command("read bus city")
       == CommandResult { ..refusal(3, "damaged records: 1 3-4"), stdout: "2\tb\n5\te\n6\tf\n" }
+
+    // They don't count toward the limit, and they stay waiting until they're acknowledged.
+    expect run_command("read bus city --limit 2")
+      == CommandResult { ..refusal(3, "damaged records: 1 3-4"), stdout: "2\tb\n5\te\n" }
+    perform("ack bus city 1 3-4")
+    expect output_of("read bus city") == "2\tb\n5\te\n6\tf\n"
   })
 }
 
@@ -444,6 +466,7 @@ fn set_free_bytes(size: Int) {
 
 test "a disk that something else has filled refuses records, but still drains" with scenarios {
   with_backlog(() => {
+    if each(false, true) { power_loss() }  // The reserve has to outlast one.
     set_free_bytes(0)
     refused = run_command("append bus", input: "f\n")
     expect refused.exit_code == 4 and refused.stdout == ""
@@ -473,6 +496,18 @@ test "appends can't take the room that acknowledgments need" with scenarios {
 
     expect segment_files().is_empty()
     expect output_of("append bus", record) == "{count + 1}\n"
+  })
+}
+
+test "an append waits for the whole reserve, even if its record would fit" with scenarios {
+  with_backlog(() => {
+    remove_file("bus/spool.reserve")
+    set_free_bytes(100_000)
+    refused = run_command("append bus", input: "f\n")
+    expect refused.exit_code == 4 and refused.stdout == ""
+
+    set_free_bytes(200_000)
+    expect output_of("append bus", "f\n") == "6\n"
   })
 }
 
