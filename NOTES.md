@@ -21,7 +21,8 @@
 - A last line with no line feed may be half of a record, so `append` refuses it and exits with 1.
   The lines before it are stored.
 - A record whose id wasn't printed before a crash or a failure may or may not have been stored, so
-  sending it again may repeat it under a new id.
+  sending it again may repeat it under a new id. Lines that were piped in together may be stored in
+  separate batches, but none is stored without those before it.
 - Ids count from 1, and a stored record's id is never used again.
 - A record that's larger than the segment size gets a segment of its own.
 - A finished segment is deleted at once, even if it isn't full or an older one is still kept. If a

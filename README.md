@@ -52,7 +52,8 @@ a stream failed, as on a full disk. NOTES.md has the finer rules.
 
 It needs a file system whose syncs and renames survive a power cut, such as ext4. FAT won't do.
 
-The engine is src/spool.stet, and its decisions are made in src/manifest.stet.
+The engine is src/spool.stet, with its reads in src/reading.stet. Its decisions are made in
+src/manifest.stet and src/batch.stet.
 
 ## What's proved, and what isn't
 
@@ -65,18 +66,42 @@ The engine is src/spool.stet, and its decisions are made in src/manifest.stet.
 - An acknowledgment adds just the ids that it names, for just that uploader, and a refused one adds
   none. No operation takes one back. A new record gets the next id, which nobody has acknowledged.
 
-**Proved,** of the order of the engine's steps:
+**Proved,** of what's saved:
+- No command saves a manifest that takes back an acknowledgment, frees an id for reuse, or drops or
+  shortens a segment that someone is waiting for. Each save is compared with the manifest that was
+  loaded after taking the lock. An empty one is saved only if no manifest or segment was found.
+- An `ack` succeeds only after a durable save of a manifest with just its ids added, and an `add`
+  only after one that has the uploader.
+- An `append` prints ids only after a durable save of a manifest that lists those records under
+  them. Before that save, each record has been written and synced, as a line that reads back, in the
+  segment that lists it. No write or cut starts inside a segment's confirmed bytes.
+- The bytes that a save wrote load as the same manifest.
 - A segment is deleted only if the manifest that was just loaded or saved doesn't list it.
-- An append saves the manifest only after its writes have been synced. Neither it nor an
-  acknowledgment succeeds without a durable save, and ids are printed only after that.
+
+**Proved,** of a read:
+- It hands out only records that the uploader is waiting for, each once and in order, within
+  `--after` and `--limit`. Each is a whole line in its own segment's confirmed bytes, with that id
+  and a correct checksum.
+- If it runs to its end, each of the other waiting records is past the limit, was released during
+  the read, or is reported as damaged. A record is reported only if its file is missing or has no
+  intact line for it.
+
+These proofs are each about one command, and stop at the calls that it makes. They don't say what
+the disk holds after a crash, or that the lock keeps other programs out. A correct checksum makes
+damage very unlikely, but not impossible.
 
 **Checked at run time:** the checksum of each record that's read, and the manifest's checksum and
 consistency each time that it's loaded.
 
 **Only tested:**
-- That those steps add up to surviving a crash, and that a half-written record is never handed out.
-  A simulated machine tries kills, power cuts, torn writes and disk errors during each kind of
-  change, and a script kills the real program. No real power was cut.
-- That the right bytes are written and read back, and what `read` and `status` print. They're
-  compared with a simple model, and run on a million records.
-- Commands that run at once, damaged files, and draining a full disk, which is simulated.
+- That those steps add up to surviving a crash, and that what one command wrote is what a later one
+  reads. A simulated machine tries kills, power cuts, torn writes and disk errors during each kind
+  of change, mostly one at a time, and a script kills the real program. No real power was cut.
+- Passing the command line to the engine, splitting the input into records, naming the files, and
+  printing what `read` and `status` found. They're compared with a simple model, and run on a
+  million records.
+- That valid commands succeed, and that a released segment's file does get deleted.
+- Commands that run at once, including `init`, and what happens around damaged files.
+- Draining a full disk, which is simulated: with a large manifest, after a crash, and while
+  something keeps filling it. If another program takes the room in the moment that an `ack` has
+  given up the reserve, the spool can't drain until someone frees some space.
