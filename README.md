@@ -68,8 +68,8 @@ src/manifest.stet and src/batch.stet.
 
 **Proved,** of what's saved:
 - No command saves a manifest that takes back an acknowledgment, frees an id for reuse, or drops or
-  shortens a segment that someone is waiting for. Each save is compared with the manifest that was
-  loaded after taking the lock. An empty one is saved only if no manifest or segment was found.
+  shortens a segment that someone is waiting for, against the one that it loaded after taking the
+  lock. It saves without having loaded one only if it found no manifest and no segments.
 - An `ack` succeeds only after a durable save of a manifest with just its ids added, and an `add`
   only after one that has the uploader.
 - An `append` prints ids only after a durable save of a manifest that lists those records under
@@ -78,7 +78,7 @@ src/manifest.stet and src/batch.stet.
 - The bytes that a save wrote load as the same manifest.
 - A segment is deleted only if the manifest that was just loaded or saved doesn't list it.
 
-**Proved,** of a read:
+**Proved,** of the records that a read passes on to be printed, by its function `deliver`:
 - It hands out only records that the uploader is waiting for, each once and in order, within
   `--after` and `--limit`. Each is a whole line in its own segment's confirmed bytes, with that id
   and a correct checksum.
