@@ -61,8 +61,6 @@ pub proof fn adding_a_line(lines: [u8], line: [u8], id: Int, payload: [u8]) {
       if has_record(lines, earlier, kept) { has_record(lines + line, earlier, kept) }
     }
   }
-
-  if lines.size > 0 { parts_join(lines[..lines.size - 1], '\n', []) }
 }
 
 data Record { id: Int, payload: [u8] }
