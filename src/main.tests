@@ -464,6 +464,8 @@ fn set_free_bytes(size: Int) {
   main_host().edit_disk(disk => { disk.free_bytes = size })
 }
 
+fn reserve_size() -> Int { read_file_bytes("bus/spool.reserve")?.size else 0 }
+
 test "a disk that something else has filled refuses records, but still drains" with scenarios {
   with_backlog(() => {
     if each(false, true) { power_loss() }  // The reserve has to outlast one.
@@ -568,6 +570,19 @@ test "a disk that something keeps filling still drains, one acknowledgment at a 
     }
 
     expect segment_files().is_empty()
+  })
+}
+
+test "an acknowledgment that fails on a full disk doesn't give the reserve away" with scenarios {
+  with_backlog(() => {
+    set_free_bytes(0)
+    faults = "error(Disk.write_at, 2, failed(other))"  // The first write finds the disk full.
+    failed = simulate(replay: faults, () => run_command("ack bus depot 1"))
+    expect failed == refusal(4, `"bus/spool.manifest": the system reported an error`)
+    expect reserve_size() == 262_144
+
+    set_free_bytes(0)
+    perform("ack bus depot 1")
   })
 }
 
