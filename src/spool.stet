@@ -78,6 +78,10 @@ fn Spool.change<T, E>(self, apply: fn(edit Manifest) -> T fails E) -> T {
     }
   }
 
+  // However it ends, it tries to take back any room that it gave up.
+  claim after Spool.give_up_reserve returned _ { Spool.keep_reserve called }
+  claim after Spool.give_up_reserve failed { Spool.keep_reserve called }
+
   lock = @lock()
   var manifest = @load()
   @sweep(lock, manifest)  // After a crash, this may free the space that the change needs.
