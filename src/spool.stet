@@ -88,15 +88,21 @@ fn Spool.change<T, E>(self, apply: fn(edit Manifest) -> T fails E) -> T {
 
   outcome = apply(edit manifest)
   manifest.release_delivered()
-  @save(lock, manifest) catch io.Error { reason: :full, .. } {
-    @give_up_reserve()
-    @save(lock, manifest)
+  held = @reserve_size()
+  {
+    @save(lock, manifest) catch io.Error { reason: :full, .. } {
+      @give_up_reserve()
+      @save(lock, manifest)
+    }
+
+    @sweep(lock, manifest)
+  } catch failure {
+    @keep_reserve(held) catch _ {}  // The first failure is the one to report.
+    fail failure
   }
 
-  @sweep(lock, manifest)
-
   // The change is saved either way. Without a whole reserve, it's the next append that's refused.
-  @keep_reserve(manifest) catch io.Error { reason: :full, .. } {}
+  @keep_reserve(reserve_for(manifest)) catch io.Error { reason: :full, .. } {}
   outcome
 }
 
@@ -104,7 +110,12 @@ const reserve_step = 131_072
 
 // Only an acknowledgment frees space, and it needs room for a new manifest first. So that a full
 // disk can still drain, a file of zeros holds that room, with at least one step to spare.
-fn Spool.keep_reserve(self, manifest: Manifest) {
+fn reserve_for(manifest: Manifest) -> Int {
+  (bytes.encode(manifest).size + reserve_step).round_up(reserve_step)
+}
+
+// Grows the reserve to `size`, or cuts it back to that if it's far larger.
+fn Spool.keep_reserve(self, size: Int) {
   claim never uses files except [
     files.read,
     io.open_to_write,
@@ -114,8 +125,7 @@ fn Spool.keep_reserve(self, manifest: Manifest) {
   ]
   claim before io.open_to_write(path, _, _) { path == @reserve_path() }
 
-  size = (bytes.encode(manifest).size + reserve_step).round_up(reserve_step)
-  held = io.stat(@reserve_path())?.size else 0
+  held = @reserve_size()
   if held < size {
     // It grows in place, so that it keeps as much as fits. A save would lose all of that room on a
     // full disk, and after a crash would leave it in a hidden file that nothing gives up.
@@ -132,6 +142,8 @@ fn Spool.give_up_reserve(self) {
 
   io.remove(@reserve_path())
 }
+
+fn Spool.reserve_size(self) -> Int { io.stat(@reserve_path())?.size else 0 }
 
 fn Spool.reserve_path(self) -> Path { "{@folder}/spool.reserve" }
 
@@ -196,7 +208,7 @@ pub fn Spool.append(self, payloads: [[u8]]) -> Span {
   }
 
   @change((edit manifest) => {
-    @keep_reserve(manifest)
+    @keep_reserve(reserve_for(manifest))
     @write_records(edit manifest, payloads)
   })
 }
