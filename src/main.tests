@@ -586,6 +586,20 @@ test "an acknowledgment that fails on a full disk doesn't give the reserve away"
   })
 }
 
+test "the part of the reserve that fitted outlasts a power cut" with scenarios {
+  with_backlog(() => {
+    set_free_bytes(0)
+    perform("ack bus depot 5")
+    kept = reserve_size()
+    expect 262_000 < kept < 262_144
+
+    power_loss()
+    expect reserve_size() == kept
+    set_free_bytes(0)
+    perform("ack bus depot 1")
+  })
+}
+
 // A model, written from the spec and README.md
 
 type Uploader = city | depot | tram
