@@ -125,6 +125,10 @@ fn Spool.keep_reserve(self, size: Int) {
   ]
   claim before io.open_to_write(path, _, _) { path == @reserve_path() }
 
+  // Whatever it wrote is synced, even if that's only a part.
+  claim after io.File.write_at returned _ { io.File.sync called }
+  claim after io.File.write_at failed { io.File.sync called }
+
   held = @reserve_size()
   if held < size {
     // It grows in place, so that it keeps as much as fits. A save would lose all of that room on a
