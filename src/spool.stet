@@ -134,7 +134,11 @@ fn Spool.keep_reserve(self, size: Int) {
     // It grows in place, so that it keeps as much as fits. A save would lose all of that room on a
     // full disk, and after a crash would leave it in a hidden file that nothing gives up.
     file = io.open_to_write(@reserve_path())
-    file.write_at(held, List.filled(size - held, u8(0)))
+    file.write_at(held, List.filled(size - held, u8(0))) catch failure {
+      file.sync()
+      fail failure
+    }
+
     file.sync()
   } else if held > 2 * size {
     io.open_to_write(@reserve_path(), create: false).resize(size)
