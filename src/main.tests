@@ -600,6 +600,18 @@ test "the part of the reserve that fitted outlasts a power cut" with scenarios {
   })
 }
 
+test "a power cut in an acknowledgment leaves room for the next one" with scenarios {
+  with_backlog(() => {
+    set_free_bytes(0)
+    faults = "crash(Disk.draft, 2), power_loss(crash, 1)"  // The first draft finds the disk full.
+    _ = simulate(replay: faults, () => run_command("ack bus depot 1"))
+    expect output_of("read bus depot") == "1\ta\n4\td\n5\te\n"
+
+    set_free_bytes(0)  // Another program starts first.
+    perform("ack bus depot 1")
+  })
+}
+
 // A model, written from the spec and README.md
 
 type Uploader = city | depot | tram
