@@ -612,6 +612,37 @@ test "a power cut in an acknowledgment leaves room for the next one" with scenar
   })
 }
 
+test "whatever fails on a disk that something keeps filling, it still drains" with scenarios {
+  set_time_limit(120s)
+  change = each(Change.all)
+  with_backlog(() => {
+    set_free_bytes(0)
+    _ = simulate(() => run_command(change.arguments, change.input))
+    if each(false, true) { power_loss() }
+    set_free_bytes(0)
+    perform("ack bus depot 1 4-5")
+    expect output_of("read bus depot") == ""
+  })
+}
+
+test "a program that takes all the room during an acknowledgment doesn't stop it" with scenarios {
+  with_backlog(() => {
+    set_free_bytes(0)
+    operation = each(1..=100)
+    (_, filled) = sim.pause_at_file_operation(
+      operation,
+      1m,
+      () => perform("ack bus depot 5"),
+      _ => set_free_bytes(0),
+    )
+
+    if operation == 100 { expect filled is none }  // So no operation was left out.
+    set_free_bytes(0)
+    perform("ack bus depot 1 4")
+    expect output_of("read bus depot") == ""
+  })
+}
+
 // A model, written from the spec and README.md
 
 type Uploader = city | depot | tram
