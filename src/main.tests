@@ -625,21 +625,31 @@ test "whatever fails on a disk that something keeps filling, it still drains" wi
   })
 }
 
-test "a program that takes all the room during an acknowledgment doesn't stop it" with scenarios {
+test "a program that takes all the room during one acknowledgment doesn't stop the next"
+    with scenarios {
   with_backlog(() => {
     set_free_bytes(0)
     operation = each(1..=100)
-    (_, filled) = sim.pause_at_file_operation(
+    (first, filled) = sim.pause_at_file_operation(
       operation,
       1m,
-      () => perform("ack bus depot 5"),
+      () => run_command("ack bus depot 5"),
       _ => set_free_bytes(0),
     )
 
     if operation == 100 { expect filled is none }  // So no operation was left out.
+    expect reserve_size() > 240_000
     set_free_bytes(0)
     perform("ack bus depot 1 4")
-    expect output_of("read bus depot") == ""
+    expect output_of("read bus depot") == if first.exit_code == 0 { "" } else { "5\te\n" }
+  })
+}
+
+test "if a part of the reserve isn't enough, an acknowledgment uses all of it" with scenarios {
+  with_backlog(() => {
+    faults = "error(Disk.draft, 1, failed(full)), error(Disk.draft, 2, failed(full))"
+    expect simulate(replay: faults, () => run_command("ack bus depot 1")).exit_code == 0
+    expect reserve_size() == 262_144
   })
 }
 

@@ -91,8 +91,7 @@ fn Spool.change<T, E>(self, apply: fn(edit Manifest) -> T fails E) -> T {
   held = @reserve_size()
   {
     @save(lock, manifest) catch io.Error { reason: :full, .. } {
-      @give_up_reserve()
-      @save(lock, manifest)
+      @save_with_reserve(lock, manifest, held)
     }
 
     @sweep(lock, manifest)
@@ -106,7 +105,23 @@ fn Spool.change<T, E>(self, apply: fn(edit Manifest) -> T fails E) -> T {
   outcome
 }
 
+// Saves on a full disk, given the reserve's size. It gives up only what the manifest takes, so if
+// it crashes, or another program takes that room, the rest is still there for the next try.
+inline fn Spool.save_with_reserve(self, lock: io.Lock, manifest: Manifest, held: Int) {
+  @give_up_reserve(bytes.encode(manifest).size + spare_bytes)
+  @save(lock, manifest) catch io.Error { reason: :full, .. } {
+    @keep_reserve(held)  // This fails if the room has been taken.
+
+    // The room was there, but wasn't enough. The disk may have run out of inodes.
+    @give_up_reserve(held)
+    @save(lock, manifest)
+  }
+}
+
 const reserve_step = 131_072
+
+// A file takes more room than its size, since a disk hands out whole blocks.
+const spare_bytes = 16_384
 
 // Only an acknowledgment frees space, and it needs room for a new manifest first. So that a full
 // disk can still drain, a file of zeros holds that room, with at least one step to spare.
@@ -145,10 +160,26 @@ fn Spool.keep_reserve(self, size: Int) {
   }
 }
 
-fn Spool.give_up_reserve(self) {
+// Frees that many bytes of the reserve, and removes the file if that's all of it.
+fn Spool.give_up_reserve(self, size: Int) {
+  claim never uses files except [
+    files.read,
+    io.open_to_write,
+    io.File.resize,
+    io.File.sync,
+    io.remove,
+  ]
+  claim before io.open_to_write(path, _, _) { path == @reserve_path() }
   claim before io.remove(path, _) { path == @reserve_path() }
 
-  io.remove(@reserve_path())
+  rest = @reserve_size() - size
+  if rest > 0 {
+    file = io.open_to_write(@reserve_path(), create: false)
+    file.resize(rest)
+    file.sync()
+  } else {
+    io.remove(@reserve_path())
+  }
 }
 
 fn Spool.reserve_size(self) -> Int { io.stat(@reserve_path())?.size else 0 }
