@@ -653,6 +653,31 @@ test "if a part of the reserve isn't enough, an acknowledgment uses all of it" w
   })
 }
 
+// The ids of every other record, from twice `first` on, as the arguments of an ack.
+fn even_ids(first: Int, count: Int) -> Text {
+  List.filled_by(count, i => "{2 * (first + i)}").join(" ")
+}
+
+test "one uploader's gaps don't stop another from draining a full disk" with scenarios {
+  set_time_limit(120s)
+  scenarios.run(main, autostart: false, () => {
+    perform("init bus --segment-bytes 60000")
+    perform("add bus city")
+    perform("add bus depot")
+    perform("append bus", "\n".repeat(100_000))
+    perform("ack bus city 1-10000")
+    set_free_bytes(0)
+
+    var next = 5001
+    while run_command("ack bus city {even_ids(next, 1000)}").exit_code == 0 { next += 1000 }
+    expect 20_000 < next < 40_000  // It was the disk that stopped it, and not too soon.
+
+    perform("ack bus depot 1-100000")
+    expect not segment_files().has(1)
+    perform("ack bus city 10001")
+  })
+}
+
 // A model, written from the spec and README.md
 
 type Uploader = city | depot | tram
