@@ -678,6 +678,55 @@ test "one uploader's gaps don't stop another from draining a full disk" with sce
   })
 }
 
+// The ways to make the manifest larger, and by how much.
+type Growth = gaps(Amount) | uploader(Amount) | records(Amount)
+type Amount = Int where 1 <= it <= 12
+type Growths = List<Growth> where it.size <= 6
+type Room = Int where 1 <= it <= 30
+
+// The reserve starts out short, as after earlier failures, so that small changes reach its end.
+test "whatever a nearly full disk has accepted, it drains in order" (
+  growths: Growths,
+  reserve: Room,
+  free: Room?,
+) with scenarios {
+  set_time_limit(120s)
+  scenarios.run(main, autostart: false, () => {
+    perform("init bus --segment-bytes 20000")
+    perform("add bus city")
+    perform("append bus", "\n".repeat(15_000))
+    write_file("bus/spool.reserve", List.filled(reserve * 2000, u8(0)))
+    set_free_bytes((free else 0) * 10_000)
+
+    var next = 1, last_id = 15_000, names: List<Text> = ["city"]
+    for index, growth in growths {
+      match growth {
+        :gaps(amount) => {
+          if run_command("ack bus city {even_ids(next, amount * 100)}").exit_code == 0 {
+            next += amount * 100
+          }
+        }
+        :uploader(amount) => {
+          name = "{index}".repeat(amount * amount * 1000)
+          if run_command("add bus {name}").exit_code == 0 { names.push(name) }
+        }
+        :records(amount) => {
+          last_id += run_command("append bus", "\n".repeat(amount * 500)).stdout.count("\n")
+        }
+      }
+    }
+
+    for name in names {
+      for last in [1, 200, last_id] {
+        set_free_bytes(0)
+        perform("ack bus {name} 1-{last}")
+      }
+    }
+
+    expect segment_files().is_empty()
+  })
+}
+
 // A model, written from the spec and README.md
 
 type Uploader = city | depot | tram
