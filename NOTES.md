@@ -38,5 +38,8 @@
 - A segment that the manifest doesn't list is taken for a crash's leftover and deleted. So back up
   and restore the folder as a whole, and never the manifest alone.
 - When the disk is full, `append` fails. Old records are never dropped to make room for new ones.
-- On a full disk, an `ack` uses the reserve and then takes back as much of it as fits. `append`
-  fails until all of it fits again.
+- On a full disk, an `ack` uses a part of the reserve and then takes back as much as fits, even if it
+  has failed. `append` fails until all of it fits again.
+- A change that adds gaps, an uploader or segments fails as on a full disk if it would leave too
+  little room for the next `ack`. An `ack` that adds no gap isn't held back, so an uploader that
+  gets this failure should go back to its oldest records.

@@ -95,6 +95,11 @@ pub fn IdSet.cursor(self) -> Size {
   if @runs.first() is some(run) and run.first == 1 { run.last } else { 0 }
 }
 
+// Counts the gaps between 1 and the largest id in the set.
+pub fn IdSet.gap_count(self) -> Int {
+  if @cursor() > 0 { @runs.size - 1 } else { @runs.size }
+}
+
 // Returns the largest id in the set, or 0 if it's empty.
 pub fn IdSet.highest(self) -> Size {
   claim every id: Int {

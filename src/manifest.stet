@@ -87,6 +87,13 @@ pub fn Manifest.open_segment(self) -> Segment? {
   if segment.ids.last == @last_id { segment } else { none }
 }
 
+// Counts what makes a manifest large: its segments, its uploaders and their gaps.
+pub fn Manifest.entry_count(self) -> Int {
+  var count = @segments.size + @uploaders.size
+  for _, acknowledged in @uploaders { count += acknowledged.gap_count() }
+  count
+}
+
 // Where a record goes: in the segment that begins with the id `segment`, at the offset `at`.
 pub data Place { segment: Id, at: Size }
 

@@ -86,8 +86,11 @@ fn Spool.change<T, E>(self, apply: fn(edit Manifest) -> T fails E) -> T {
   var manifest = @load()
   @sweep(lock, manifest)  // After a crash, this may free the space that the change needs.
 
+  entries = manifest.entry_count()
   outcome = apply(edit manifest)
   manifest.release_delivered()
+  if manifest.entry_count() > entries { @reserve_for_growth(manifest) }
+
   held = @reserve_size()
   {
     @save(lock, manifest) catch io.Error { reason: :full, .. } {
@@ -127,6 +130,15 @@ const spare_bytes = 16_384
 // disk can still drain, a file of zeros holds that room, with at least one step to spare.
 fn reserve_for(manifest: Manifest) -> Int {
   (bytes.encode(manifest).size + reserve_step).round_up(reserve_step)
+}
+
+// On a full disk, a larger manifest takes its extra room from the reserve. This fails unless what's
+// left would still hold the next one, so that the spool can always drain in order.
+fn Spool.reserve_for_growth(self, manifest: Manifest) {
+  size = bytes.encode(manifest).size
+  growth = size - (io.stat(@manifest_path())?.size else 0)
+  needed = growth + size + spare_bytes
+  if @reserve_size() < needed { @keep_reserve(needed) }
 }
 
 // Grows the reserve to `size`, or cuts it back to that if it's far larger.
