@@ -727,6 +727,18 @@ test "whatever a nearly full disk has accepted, it drains in order" (
   })
 }
 
+test "a start-up script can repeat init and add on a full disk" with scenarios {
+  with_backlog(() => {
+    before = output_of("status bus")
+    for command in ["init bus --segment-bytes 30", "add bus city", "add bus depot"] {
+      set_free_bytes(0)
+      perform(command)
+    }
+
+    expect output_of("status bus") == before
+  })
+}
+
 // A model, written from the spec and README.md
 
 type Uploader = city | depot | tram
