@@ -31,11 +31,11 @@ pub fn Spool.create(self, segment_limit: SegmentLimit) {
   manifest = @load() catch Problem.no_spool {
     // A new manifest would disown these segments.
     if not @segments_on_disk().is_empty() { fail Problem.lost_manifest }
-    Manifest.new(segment_limit)
+    @save(lock, Manifest.new(segment_limit))
+    return
   }
 
   if manifest.segment_limit != segment_limit { fail Problem.other_limit(manifest.segment_limit) }
-  @save(lock, manifest)
 }
 
 pub fn Spool.add_uploader(self, name: Name) {
