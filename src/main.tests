@@ -211,6 +211,21 @@ test "damage to the open segment doesn't stop or spoil the next record" with sce
   })
 }
 
+test "an open segment that can't be read doesn't stop the next record" with scenarios {
+  with_spool(() => {
+    perform("append bus", "a\n")
+    main_host().edit_disk(disk => { disk.denied = [segment_file(1)] })
+    expect output_of("append bus", "b\n") == "2\n"
+
+    // A failure may pass, so a read stops at it, and doesn't call the record damaged.
+    stopped = run_command("read bus city")
+    expect stopped.exit_code == 4 and stopped.stdout == ""
+    expect output_of("read bus city --after 1") == "2\tb\n"
+    main_host().edit_disk(disk => { disk.denied = [] })
+    expect output_of("read bus city") == "1\ta\n2\tb\n"
+  })
+}
+
 test "one skipped record holds back the cursor and keeps its segment" with scenarios {
   with_spool(() => {
     perform("append bus", "a\nb\nc\nd\ne\nf\n")
