@@ -275,6 +275,9 @@ fn Spool.write_records(self, edit manifest: Manifest, payloads: [[u8]]) -> Span 
     }
   }
 
+  // Only a write can stop it, and never the state of the records that are already there.
+  claim if fails { Spool.write failed }
+
   first = manifest.last_id + 1
   is_open = manifest.open_segment() is some(segment) and @ends_cleanly(segment)
   pieces = lay_out(edit manifest, payloads, is_open)
