@@ -33,6 +33,7 @@
   `read`.
 - `read` passes over damaged or missing records, prints the rest, names the damaged ones and exits
   with 3. They don't count toward `--limit`, and they stay waiting until they're acknowledged.
+- If the open segment's end is damaged or can't be read, `append` starts a new segment.
 - A damaged manifest stops every command, and a missing one makes `init` refuse a folder that has
   segments. Nothing is deleted, and there's no repair command, but the segments can be read as text.
 - A segment that the manifest doesn't list is taken for a crash's leftover and deleted. So back up

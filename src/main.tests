@@ -298,7 +298,17 @@ table Change | arguments: Str      | input: Str {
 test "whatever fails, a change is made completely or not at all" with scenarios {
   set_time_limit(120s)
   change = each(Change.all)
-  with_backlog(() => check_all_or_nothing(change.arguments, input: change.input, reads: views))
+  except: List<sim.FaultKind> = if change.input.is_empty() { [] } else { [:error] }
+  with_backlog(() => {
+    check_all_or_nothing(change.arguments, input: change.input, reads: views, except: except)
+  })
+}
+
+// A failed read makes an append start a new segment, so this leaves out the layout in `status`.
+test "on a failing disk too, an append's records are stored all or none" with scenarios {
+  set_time_limit(120s)
+  change = each(Change.extend, Change.roll_over)
+  with_backlog(() => check_all_or_nothing(change.arguments, input: change.input, reads: views[1..]))
 }
 
 test "whatever fails, init can be run again" with scenarios {

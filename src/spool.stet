@@ -320,10 +320,15 @@ fn Spool.write(self, piece: Piece) {
   file.sync()
 }
 
-// Returns false if the file has lost its last line feed, which would spoil the next record too.
+// Returns false if the file has lost its last line feed, which would spoil the next record too, or
+// if it can't be read. Starting a new segment is always safe.
 fn Spool.ends_cleanly(self, segment: Segment) -> Bool {
-  file = @open(segment) else return false
-  file.read_exact(segment.size - 1, 1) is some(['\n'])
+  {
+    file = @open(segment) else return false
+    file.read_exact(segment.size - 1, 1) is some(['\n'])
+  } catch io.Error(_) {
+    false
+  }
 }
 
 // Returns none if the file is missing.
