@@ -4,7 +4,7 @@ import io
 import system
 import tasks
 import ./ids { IdSet, Span, list_text }
-import ./manifest { Name, Refusal, SegmentLimit }
+import ./manifest { Manifest, Name, Refusal, SegmentLimit }
 import ./spool { Problem, Spool }
 import ./status
 
@@ -13,7 +13,7 @@ claim never uses files except [
   files.read,
   io.make_folders,
   io.sync,
-  Spool.lock,
+  io.lock,
   Spool.save,
   Spool.write,
   Spool.delete_segment,
@@ -26,8 +26,10 @@ claim never uses io.remove except [Spool.delete_segment, Spool.give_up_reserve]
 claim never uses Spool.delete_segment except [Spool.sweep]
 claim never uses Spool.sweep except [Spool.change]
 
-// Only an append writes to segments.
+// Only an append writes to segments or lists new records, and only an ack acknowledges any.
 claim never uses Spool.write except [Spool.append]
+claim never uses Manifest.append except [Spool.append]
+claim never uses Manifest.acknowledge except [Spool.acknowledge]
 
 // What's saved was worked out under one hold of the lock, so it can't undo another command's work.
 claim before Spool.save(_, _, _) inside Spool.create, Spool.change {

@@ -23,7 +23,7 @@ pub fn Spool.new(folder: Path) -> Spool { Spool { folder } }
 // Makes an empty spool. It's safe to repeat, since one that's already there keeps its contents.
 pub fn Spool.create(self, segment_limit: SegmentLimit) {
   // It writes nothing to a spool that's already there, so repeating it needs no room.
-  claim never uses files except [files.read, io.make_folders, io.sync, Spool.lock, Spool.save]
+  claim never uses files except [files.read, io.make_folders, io.sync, io.lock, Spool.save]
   claim before Spool.save(_, _, _) { Spool.load failed Problem.no_spool }
 
   io.make_folders(@folder)
