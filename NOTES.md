@@ -6,6 +6,14 @@
   keeps its segments alive until someone acknowledges them in its name.
 - **Is a record "acknowledged by every uploader" when there are no uploaders?** We say no, and keep
   everything for the first one that's added.
+- **Should `read` pass over a segment that the disk won't read?** It stops there and exits with 4,
+  since the failure may pass, and calling the records damaged invites an uploader to give up on
+  them. But a bad sector then holds up every later record, until someone uses `--after` or `ack`.
+- **Should a segment that the manifest doesn't list be set aside instead of deleted?** It looks just
+  like a crash's leftover. But if someone restores an older manifest alone, the next change deletes
+  the newer records without a word, and uses their ids again.
+- **Should `read` and `status` work on a disk that refuses syncs,** as when ext4 turns read-only
+  after an error? They exit with 4, so as never to show something that a power cut could undo.
 
 ## Rules that must always hold
 1. A segment is deleted only when every uploader has acknowledged every record in it.
@@ -39,8 +47,8 @@
 - A segment that the manifest doesn't list is taken for a crash's leftover and deleted. So back up
   and restore the folder as a whole, and never the manifest alone.
 - When the disk is full, `append` fails. Old records are never dropped to make room for new ones.
-- On a full disk, an `ack` uses a part of the reserve and then takes back as much as fits, even if it
-  has failed. `append` fails until all of it fits again.
+- On a full disk, an `ack` uses a part of the reserve and then takes back as much as fits, even if
+  it has failed. `append` fails until all of it fits again.
 - A change that adds gaps, an uploader or segments fails as on a full disk if it would leave too
   little room for the next `ack`. An `ack` that adds no gap isn't held back, so an uploader that
   gets this failure should go back to its oldest records.

@@ -50,7 +50,8 @@ a stream failed, as on a full disk. NOTES.md has the finer rules.
 - `spool.reserve` holds some room, usually 256 KiB, so that acknowledgments can still be saved, and
   free space, when the disk is full.
 
-It needs a file system whose syncs and renames survive a power cut, such as ext4. FAT won't do.
+It needs a file system whose syncs and renames survive a power cut, such as ext4. FAT won't do. The
+reserve is a file of zeros, so it holds no room on one that compresses.
 
 The engine is src/spool.stet, with its reads in src/reading.stet. Its decisions are made in
 src/manifest.stet and src/batch.stet.
@@ -69,7 +70,8 @@ src/manifest.stet and src/batch.stet.
 **Proved,** of what's saved:
 - No command saves a manifest that takes back an acknowledgment, frees an id for reuse, or drops or
   shortens a segment that someone is waiting for, against the one that it loaded after taking the
-  lock. It saves without having loaded one only if it found no manifest and no segments.
+  lock. `init` saves one only if it found no manifest and no segments.
+- Only `ack` acknowledges a record that the spool holds, and only `append` lists a new one.
 - An `ack` succeeds only after a durable save of a manifest with just its ids added, and an `add`
   only after one that has the uploader.
 - An `append` prints ids only after a durable save of a manifest that lists those records under
@@ -102,6 +104,7 @@ consistency each time that it's loaded.
   million records.
 - That valid commands succeed, and that a released segment's file does get deleted.
 - Commands that run at once, including `init`, and what happens around damaged files.
-- Draining a full disk, which is simulated: with a large manifest, after a crash, and while
-  something keeps filling it. If another program takes the room in the moment that an `ack` has
-  given up the reserve, the spool can't drain until someone frees some space.
+- Draining a full disk, which is simulated: with many gaps, after a crash or a disk error, and while
+  something keeps filling it. Another program may take the part of the reserve that an `ack` is
+  using, during the `ack` or after a crash in it. The spool can lose about 15 such parts before
+  someone has to free space by hand. With more than about 20,000 gaps, one may be too many.
