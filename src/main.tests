@@ -670,6 +670,18 @@ test "a program that takes all the room during one acknowledgment doesn't stop t
   })
 }
 
+test "a second try that crashes doesn't lose the whole reserve" with scenarios {
+  with_backlog(() => {
+    set_free_bytes(0)
+    faults = "cut_short(file_write, 2), crash(Disk.sync_yielding, 5)"
+    _ = simulate(replay: faults, () => run_command("add bus tram"))
+    expect 200_000 < reserve_size() < 240_000  // It crashed with two parts given up.
+
+    set_free_bytes(0)
+    perform("ack bus depot 1")
+  })
+}
+
 test "if a part of the reserve isn't enough, an acknowledgment uses all of it" with scenarios {
   with_backlog(() => {
     faults = "error(Disk.draft, 1, failed(full)), error(Disk.draft, 2, failed(full))"
