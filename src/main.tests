@@ -682,10 +682,13 @@ test "a second try that crashes doesn't lose the whole reserve" with scenarios {
   })
 }
 
-test "if a part of the reserve isn't enough, an acknowledgment uses all of it" with scenarios {
+test "if a part of the reserve isn't enough, an acknowledgment uses more" with scenarios {
   with_backlog(() => {
-    faults = "error(Disk.draft, 1, failed(full)), error(Disk.draft, 2, failed(full))"
-    expect simulate(replay: faults, () => run_command("ack bus depot 1")).exit_code == 0
+    // The sixth try is the one that has the whole reserve, and is the last.
+    failures = each(1..=6)
+    faults = List.filled_by(failures, i => "error(Disk.draft, {i + 1}, failed(full))").join(", ")
+    ended = simulate(replay: faults, () => run_command("ack bus depot 1"))
+    expect ended.exit_code == if failures < 6 { 0 } else { 4 }
     expect reserve_size() == 262_144
   })
 }

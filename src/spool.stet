@@ -115,13 +115,19 @@ fn Spool.change<T, E>(self, apply: fn(edit Manifest) -> T fails E) -> T {
 // Saves on a full disk, given the reserve's size. It gives up only what the manifest takes, so if
 // it crashes, or another program takes that room, the rest is still there for the next try.
 inline fn Spool.save_with_reserve(self, lock: io.Lock, manifest: Manifest, held: Int) {
-  @give_up_reserve(bytes.encode(manifest).size + spare_bytes)
-  @save(lock, manifest) catch io.Error { reason: :full, .. } {
-    @keep_reserve(held)  // This fails if the room has been taken.
+  var part = bytes.encode(manifest).size + spare_bytes
+  loop {
+    @give_up_reserve(part)
+    @save(lock, manifest) catch failure {
+      if failure.reason is not :full or part >= held { fail failure }
+      @keep_reserve(held)  // This fails if the room has been taken.
 
-    // The room was there, but wasn't enough. The disk may have run out of inodes.
-    @give_up_reserve(held)
-    @save(lock, manifest)
+      // The room was there, but wasn't enough. A disk that's out of inodes needs the whole file.
+      part *= 2
+      continue
+    }
+
+    return
   }
 }
 
