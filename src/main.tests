@@ -273,6 +273,116 @@ test "a change clears away a crash's segments, and leaves other files alone" wit
   })
 }
 
+// A worn card
+
+// The one uploader is waiting for segments 1-2, 3-4 and 5-6.
+fn with_three_segments(scene: fn()) {
+  scenarios.run(main, autostart: false, () => {
+    perform("init bus --segment-bytes 30")
+    perform("add bus city")
+    perform("append bus", "aa\nbb\ncc\ndd\nee\nff\n")
+    scene()
+  })
+}
+
+// Puts a folder under a segment's name, which then can't be deleted, read or written.
+fn block_name(first: Int) { write_file("{segment_file(first)}/stuck", "x\n") }
+
+fn undeleted_line(first: Int, reason: Str = "the folder isn't empty") -> Text {
+  "spool: couldn't delete \"{segment_file(first)}\": {reason}\n"
+}
+
+test "an I/O error in deleting a segment doesn't fail the ack that released it" with scenarios {
+  with_three_segments(() => {
+    faults = "error(Fs.remove, 1, failed(other))"
+    expect simulate(replay: faults, () => run_command("ack bus city 3-6"))
+      == CommandResult { stderr: undeleted_line(3, "the system reported an error") }
+    expect segment_files() == [1, 3]
+    expect output_of("read bus city") == "1\taa\n2\tbb\n"
+
+    perform("ack bus city 1")
+    expect segment_files() == [1]
+  })
+}
+
+test "each change names a file that it can't delete, and still does its job" with scenarios {
+  with_three_segments(() => {
+    perform("ack bus city 1-2")
+    block_name(1)
+    warned = CommandResult { stderr: undeleted_line(1) }
+    expect run_command("append bus", "gg\n") == CommandResult { ..warned, stdout: "7\n" }
+    expect run_command("ack bus city 3-4 7") == warned
+    expect segment_files() == [1, 5]
+    expect output_of("status bus") == """
+      7 records appended
+      uploader city: cursor 4, 2 waiting: 5-6
+      segment 5-6: 28 bytes, kept for city
+
+      """
+
+    expect run_command("add bus depot") == warned
+    expect output_of("read bus depot") == "5\tee\n6\tff\n"
+    expect run_command("ack bus city 8")
+      == CommandResult { exit_code: 1, stderr: "{warned.stderr}spool: there's no record 8 yet\n" }
+
+    write_file(segment_file(5), "c4d28252 5\tXX\n81475006 6\tff\n")
+    expect run_command("read bus city")
+      == CommandResult { ..refusal(3, "damaged records: 5"), stdout: "6\tff\n" }
+  })
+}
+
+test "an open pipe names each such file once, and keeps trying to delete it" with scenarios {
+  with_three_segments(() => {
+    block_name(98)
+    producer = start_command("append bus")
+    producer.type_text("gg\n")
+    expect becomes_true(1s, () => producer.stderr() == undeleted_line(98))
+
+    block_name(99)
+    producer.type_text("hh\n")
+    expect becomes_true(1s, () => producer.stdout() == "7\n8\n")
+
+    remove_file("{segment_file(98)}/stuck")
+    producer.type_text("ii\n")
+    producer.close_input()
+    expect producer.wait_for_exit(1s) == 0
+    expect producer.stdout() == "7\n8\n9\n"
+    expect producer.stderr() == undeleted_line(98) + undeleted_line(99)
+    expect segment_files() == [1, 3, 5, 7, 9, 99]
+  })
+}
+
+test "a leftover that can't be deleted is written over, and its records stay out" with scenarios {
+  with_three_segments(() => {
+    write_file(segment_file(7), records.encode(7, "xx") + records.encode(8, "yy"))
+    faults = "error(Fs.remove, 1, failed(other))"
+    expect simulate(replay: faults, () => run_command("append bus", "gg\n"))
+      == CommandResult { stdout: "7\n", stderr: undeleted_line(7, "the system reported an error") }
+
+    power_loss()
+    expect output_of("read bus city --after 6") == "7\tgg\n"
+    expect read_file_bytes(segment_file(7)) == records.encode(7, "gg")
+  })
+}
+
+test "a leftover that can't be written either stops only an append that needs it" with scenarios {
+  with_three_segments(() => {
+    block_name(9)
+    warned = CommandResult { stderr: undeleted_line(9) }
+    expect run_command("append bus", "gg\nhh\n") == CommandResult { ..warned, stdout: "7\n8\n" }
+    expect run_command("append bus", "ii\n") == CommandResult {
+      exit_code: 4,
+      stderr: "{warned.stderr}spool: \"{segment_file(9)}\": it's a folder\n",
+    }
+
+    expect run_command("ack bus city 1-6") == warned
+    expect output_of("read bus city") == "7\tgg\n8\thh\n"
+
+    remove_file("{segment_file(9)}/stuck")
+    expect output_of("append bus", "ii\n") == "9\n"
+  })
+}
+
 // Crashes and races
 
 // Segments 1-2 and 3-4 are full, and 5 has room. Only depot is still waiting for 1 and 4.
