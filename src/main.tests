@@ -904,9 +904,10 @@ type Model {
   waiting: Map<Text, List<Int>> = Map(),
 }
 
-fn Model.append(edit self) {
+fn Model.append(edit self, bad: [Int]) {
   @last_id += 1
-  if edit @segments.last() is some(segment) and segment == [@last_id - 1] {
+  is_sound = not bad.has(@last_id - 1)
+  if is_sound and edit @segments.last() is some(segment) and segment == [@last_id - 1] {
     segment.push(@last_id)
   } else {
     @segments.push([@last_id])
@@ -915,31 +916,78 @@ fn Model.append(edit self) {
   for _, edit ids in @waiting { ids.push(@last_id) }
 }
 
-fn Model.take_step(edit self, step: Step) {
+// Returns the exit code. The segment files that are named for an id in `bad` can't be used at all.
+fn Model.take_step(edit self, step: Step, bad: [Int]) -> Int {
   match step {
-    :append(count) => for _ in 0..count { @append() }
+    :append(count) => {
+      var next = copy self
+      for _ in 0..count { next.append(bad) }
+      if next.files().any(first => first > @last_id and bad.has(first)) { return 4 }
+      self = next
+    }
     :add(uploader) => _ = @waiting.get_or_insert(uploader.name, @segments.flat_map(ids => copy ids))
     :ack(uploader, a, b) => {
-      edit ids = @waiting.get(uploader.name) else return
-      if max(a, b) > @last_id { return }
+      edit ids = @waiting.get(uploader.name) else return 1
+      if max(a, b) > @last_id { return 1 }
       ids.retain(id => id < min(a, b) or id > max(a, b))
       @segments.retain(segment => segment.any(id => @waiting.any((_, wanted) => wanted.has(id))))
     }
     :power_cut => {}
   }
+
+  0
 }
+
+fn Model.files(self) -> List<Int> { @segments.map(ids => ids[0]) }
 
 fn letter(id: Int) -> Text { "{Char(u8('a' + id % 26))}" }
 
-fn take_real_step(step: Step, last_id: Int) {
+fn take_real_step(step: Step, last_id: Int) -> CommandResult {
   match step {
     :append(count) => {
-      perform("append bus", List.filled_by(count, i => "{letter(last_id + 1 + i)}\n").join(""))
+      run_command("append bus", List.filled_by(count, i => "{letter(last_id + 1 + i)}\n").join(""))
     }
-    :add(uploader) => perform("add bus {uploader.name}")
-    :ack(uploader, a, b) => _ = run_command("ack bus {uploader.name} {min(a, b)}-{max(a, b)}")
-    :power_cut => power_loss()
+    :add(uploader) => run_command("add bus {uploader.name}")
+    :ack(uploader, a, b) => run_command("ack bus {uploader.name} {min(a, b)}-{max(a, b)}")
+    :power_cut => {
+      power_loss()
+      CommandResult {}
+    }
   }
+}
+
+// Just these segment files now can't be deleted, read or written.
+fn set_bad_files(bad: [Int]) {
+  main_host().edit_disk(disk => { disk.denied = bad.map(segment_file) })
+}
+
+// Takes a step in the spool and in the model, with some files bad just meanwhile, and compares
+// them.
+fn check_step(edit model: Model, step: Step, bad: [Int] = []) {
+  files_before = segment_files()
+  set_bad_files(bad)
+  ended = take_real_step(step, model.last_id)
+  set_bad_files([])
+  expect ended.exit_code == model.take_step(step, bad)
+
+  report = output_of("status bus")
+  for name, ids in model.waiting {
+    cursor = (ids.first() else model.last_id + 1) - 1
+    expect report.contains("uploader {name}: cursor {cursor}, {ids.size} waiting")
+    expect output_of("read bus {name}") == ids.map(id => "{id}\t{letter(id)}\n").join("")
+  }
+
+  // A power cut may bring back a finished segment's file until the next change.
+  kept = model.files()
+  expect kept.all(first => segment_files().has(first))
+  if step is :power_cut { return }
+
+  // Each finished file is deleted or named, though a failed append may leave new ones behind.
+  stuck = files_before.filter(first => bad.has(first) and not kept.has(first))
+  if ended.exit_code != 4 { expect segment_files() == (kept + stuck).sorted() }
+  var warnings = ended.stderr.lines().map(line => "{line}\n")
+  if ended.exit_code != 0 { _ = warnings.pop() }  // The last line says why it failed.
+  expect warnings.sorted() == stuck.map(first => undeleted_line(first, "access is denied"))
 }
 
 test "the command agrees with a simple model" (steps: Steps) with scenarios {
@@ -947,21 +995,22 @@ test "the command agrees with a simple model" (steps: Steps) with scenarios {
   scenarios.run(main, autostart: false, () => {
     perform("init bus --segment-bytes 30")
     var model = Model {}
-    for step in steps {
-      take_real_step(step, model.last_id)
-      model.take_step(step)
+    for step in steps { check_step(edit model, step) }
+  })
+}
 
-      report = output_of("status bus")
-      for name, ids in model.waiting {
-        cursor = (ids.first() else model.last_id + 1) - 1
-        expect report.contains("uploader {name}: cursor {cursor}, {ids.size} waiting")
-        expect output_of("read bus {name}") == ids.map(id => "{id}\t{letter(id)}\n").join("")
-      }
+type BadFiles = List<SmallId> where it.size <= 5
+type WornSteps = List<(Step, BadFiles)> where it.size <= 10
 
-      // A power cut may bring back a finished segment's file until the next change.
-      kept = model.segments.map(ids => ids[0])
-      expect kept.all(first => segment_files().has(first))
-      if step is :append(_) | :add(_) { expect segment_files() == kept }
+test "whichever files go bad, the command agrees with the model" (steps: WornSteps) with scenarios {
+  set_time_limit(120s)
+  scenarios.run(main, autostart: false, () => {
+    perform("init bus --segment-bytes 30")
+    var model = Model {}
+    for step in [Step.add(:city), :append(3), :append(3), :append(1)] {
+      check_step(edit model, step)
     }
+
+    for (step, bad) in steps { check_step(edit model, step, bad.map(first => Int(first))) }
   })
 }

@@ -215,6 +215,15 @@ fn Spool.sweep(self, _lock: io.Lock, manifest: Manifest) {
     every segment in manifest.segments { segment.ids.first != first }
   }
 
+  // No segment's file can stop it, or keep it from trying to delete the others.
+  claim if fails { Spool.segments_on_disk failed }
+  claim if succeeds {
+    last Spool.segments_on_disk returned found and every first in found {
+      Spool.delete_segment(first: first) called
+        or any segment in manifest.segments { segment.ids.first == first }
+    }
+  }
+
   listed = Set.of(manifest.segments.map(segment => segment.ids.first))
   for first in @segments_on_disk() {
     if not listed.has(first) { @delete_segment(first) }
