@@ -23,6 +23,9 @@
 4. A confirmed acknowledgment is still there after a crash, even if it's ahead of the cursor.
 5. A half-written or damaged record is never handed out.
 6. An acknowledgment counts only for the uploader that made it, and for the records that it names.
+7. A segment file that can't be deleted never stops an acknowledgment, or a record that goes in
+   another file, while the disk has room.
+8. A failure to read or delete a file never acknowledges, loses or brings back a record.
 
 ## Other rules
 - A record is any bytes but a line feed, and may be empty. A carriage return is part of the record.
@@ -35,6 +38,13 @@
 - A record that's larger than the segment size gets a segment of its own.
 - A finished segment is deleted at once, even if it isn't full or an older one is still kept. If a
   crash leaves its file behind, the next `add`, `append` or `ack` deletes it.
+- If a finished or leftover segment's file can't be deleted, `add`, `append` and `ack` still do their
+  job, delete the others, and exit as they otherwise would. Each later change tries it again, as
+  does each batch of an `append`.
+- A command names each file that it failed to delete once, on standard error, with the disk's
+  reason. It does so even if it's then refused, or its next try works.
+- A new segment that needs such a file's name writes over it. If it can't, that `append` exits with
+  4 and stores none of that batch, as after any failed write.
 - An uploader's name is one word, and capitals matter.
 - `init`, `add` and `ack` are safe to repeat. `init` refuses to change a spool's segment size.
 - An `ack` that names a record which doesn't exist yet is refused whole. It doesn't have to follow a

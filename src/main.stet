@@ -5,7 +5,7 @@ import system
 import tasks
 import ./ids { IdSet, Span, list_text }
 import ./manifest { Manifest, Name, Refusal, SegmentLimit }
-import ./spool { Problem, Spool }
+import ./spool { Problem, Spool, Undeleted }
 import ./status
 
 // These are the only ways that the folder is changed.
@@ -73,13 +73,23 @@ table Exit  | code: u8 {
   io_failed | 4
 }
 
-fn run(command: Command) {
+// The files that this command couldn't delete, and how many of them it has named so far.
+type Warnings { undeleted: Undeleted = Map(), printed: Size = 0 }
+
+// This is called between changes, so a blocked standard error never holds the spool's lock.
+fn Warnings.print_new(edit self) {
+  for failure in @undeleted.values()[@printed..] { Log.line("spool: couldn't delete {failure}") }
+  @printed = @undeleted.size
+}
+
+fn run(command: Command, edit warnings: Warnings) {
   match command {
     :init(dir, options) => Spool(dir.path()).create(options.segment_bytes)
-    :add(dir, uploader) => Spool(dir.path()).add_uploader(uploader)
-    :append(dir) => append_input(Spool(dir.path()))
+    :add(dir, uploader) => Spool(dir.path()).add_uploader(uploader, edit warnings.undeleted)
+    :append(dir) => append_input(Spool(dir.path()), edit warnings)
     :read(dir, uploader, options) => print_waiting(Spool(dir.path()), uploader, options)
-    :ack(dir, uploader, ids) => Spool(dir.path()).acknowledge(uploader, ids)
+    :ack(dir, uploader, ids) =>
+      Spool(dir.path()).acknowledge(uploader, ids, edit warnings.undeleted)
     :status(dir) => io.write_stdout(status.report(Spool(dir.path()).load()))
   }
 }
@@ -87,7 +97,7 @@ fn run(command: Command) {
 type UnfinishedLine {}
 
 // Stores lines as they arrive, so that a producer can keep its pipe open all day.
-fn append_input(spool: Spool) {
+fn append_input(spool: Spool, edit warnings: Warnings) {
   claim before confirm(stored) { last Spool.append returned stored }
 
   _ = spool.load()  // A wrong folder is reported before the first line comes.
@@ -97,7 +107,8 @@ fn append_input(spool: Spool) {
     gather(edit input)
     if input.buffered()[unfinished..].find_last('\n') is some(offset) {
       end = unfinished + offset
-      confirm(spool.append(input.buffered()[..end].split('\n').list()))
+      confirm(spool.append(input.buffered()[..end].split('\n').list(), edit warnings.undeleted))
+      warnings.print_new()
       input.skip(end + 1)
     }
 
@@ -148,7 +159,9 @@ fn stop(exit: Exit, message: LogLine) -> u8 { io.report(exit.code, "spool: {mess
 
 fn main() -> u8 {
   command = cli.read<Command>("spool") catch e { return cli.report(e) }
-  run(command) catch failure {
+  var warnings = Warnings {}
+  run(command, edit warnings) catch failure {
+    warnings.print_new()
     return match failure {
       Problem(:no_spool) => stop(:refused, "there's no spool in that folder")
       Problem(:other_limit(size)) => stop(:refused, "that spool already has {size}-byte segments")
@@ -163,5 +176,6 @@ fn main() -> u8 {
     }
   }
 
+  warnings.print_new()
   0
 }

@@ -15,6 +15,10 @@ import ./records
 
 pub type Problem = no_spool | damaged_manifest | lost_manifest | other_limit(SegmentLimit)
 
+// The finished segments whose files couldn't be deleted, by their first ids, with the disk's
+// reason. A change only adds to the end of it, even if the change then fails.
+pub type Undeleted = Map<Id, io.Error>
+
 pub type Spool { folder: Path }
 
 // This touches no files. A Spool keeps nothing in memory, so several programs may share a folder.
@@ -38,7 +42,7 @@ pub fn Spool.create(self, segment_limit: SegmentLimit) {
   if manifest.segment_limit != segment_limit { fail Problem.other_limit(manifest.segment_limit) }
 }
 
-pub fn Spool.add_uploader(self, name: Name) {
+pub fn Spool.add_uploader(self, name: Name, edit undeleted: Undeleted) {
   claim if succeeds {
     last Spool.load returned loaded
       and last Spool.save(manifest: saved) returned _
@@ -47,11 +51,11 @@ pub fn Spool.add_uploader(self, name: Name) {
         or every id in 1..=loaded.last_id { saved.uploaders[name].has(id) == not loaded.holds(id) })
   }
 
-  @change((edit manifest) => manifest.add_uploader(name))
+  @change(edit undeleted, (edit manifest) => manifest.add_uploader(name))
 }
 
 // Returns once the acknowledgments would survive a power cut.
-pub fn Spool.acknowledge(self, name: Name, spans: [Span]) {
+pub fn Spool.acknowledge(self, name: Name, spans: [Span], edit undeleted: Undeleted) {
   claim if succeeds { Spool.save returned _ }
 
   // What it saves is what it loaded, with just these ids added, for just this uploader.
@@ -68,11 +72,11 @@ pub fn Spool.acknowledge(self, name: Name, spans: [Span]) {
       and saved.last_id == loaded.last_id
   }
 
-  @change((edit manifest) => manifest.acknowledge(name, spans))
+  @change(edit undeleted, (edit manifest) => manifest.acknowledge(name, spans))
 }
 
 // Every change to an existing spool goes through here.
-fn Spool.change<T, E>(self, apply: fn(edit Manifest) -> T fails E) -> T {
+fn Spool.change<T, E>(self, edit undeleted: Undeleted, apply: fn(edit Manifest) -> T fails E) -> T {
   // A sweep goes by the manifest that's on the disk, and never by one that's yet to be saved.
   claim before Spool.sweep(manifest: swept) {
     if Spool.save called {
@@ -88,7 +92,9 @@ fn Spool.change<T, E>(self, apply: fn(edit Manifest) -> T fails E) -> T {
 
   lock = @lock()
   var manifest = @load()
-  @sweep(lock, manifest)  // After a crash, this may free the space that the change needs.
+
+  // After a crash, this may free the space that the change needs.
+  @sweep(lock, manifest, edit undeleted)
 
   entries = manifest.entry_count()
   outcome = apply(edit manifest)
@@ -101,7 +107,7 @@ fn Spool.change<T, E>(self, apply: fn(edit Manifest) -> T fails E) -> T {
       @save_with_reserve(lock, manifest, held)
     }
 
-    @sweep(lock, manifest)
+    @sweep(lock, manifest, edit undeleted)
   } catch failure {
     @keep_reserve(held) catch _ {}  // The first failure is the one to report.
     fail failure
@@ -210,7 +216,7 @@ fn Spool.reserve_path(self) -> Path { "{@folder}/spool.reserve" }
 
 // Deletes the segments that a saved manifest doesn't list. Each was either released, or begun by an
 // append that never finished. Only the lock tells that from one that's still going on.
-fn Spool.sweep(self, _lock: io.Lock, manifest: Manifest) {
+fn Spool.sweep(self, _lock: io.Lock, manifest: Manifest, edit undeleted: Undeleted) {
   claim before Spool.delete_segment(_, first) {
     every segment in manifest.segments { segment.ids.first != first }
   }
@@ -226,7 +232,10 @@ fn Spool.sweep(self, _lock: io.Lock, manifest: Manifest) {
 
   listed = Set.of(manifest.segments.map(segment => segment.ids.first))
   for first in @segments_on_disk() {
-    if not listed.has(first) { @delete_segment(first) }
+    if listed.has(first) { continue }
+
+    // A file that stays is never read, and is emptied if a new segment needs its name.
+    @delete_segment(first) catch failure { undeleted[first] = failure }
   }
 }
 
@@ -244,7 +253,7 @@ fn Spool.segments_on_disk(self) -> List<Id> {
 
 // Stores all of the payloads or none, and returns their ids once they would survive a power cut.
 // If it fails while saving the manifest, they may have been stored.
-pub fn Spool.append(self, payloads: [[u8]]) -> Span {
+pub fn Spool.append(self, payloads: [[u8]], edit undeleted: Undeleted) -> Span {
   require not payloads.is_empty(), payloads.all(payload => not payload.has('\n'))
   claim before Spool.save(_, _, _) { Spool.write called and Spool.write never failed }
   claim if succeeds { Spool.save returned _ }
@@ -277,7 +286,7 @@ pub fn Spool.append(self, payloads: [[u8]]) -> Span {
     last Spool.load returned loaded and loaded.is_unused(piece.place)
   }
 
-  @change((edit manifest) => {
+  @change(edit undeleted, (edit manifest) => {
     @keep_reserve(reserve_for(manifest))
     @write_records(edit manifest, payloads)
   })

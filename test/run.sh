@@ -32,6 +32,15 @@ test -e bus/00000000000000001.seg
 expect_exit 0 "$PROGRAM" ack bus city 2
 test ! -e bus/00000000000000001.seg
 
+# A folder with a file inside can't be deleted. Naming it mustn't stop a change either.
+mkdir bus/00000000000000001.seg
+touch bus/00000000000000001.seg/stuck
+expect_exit 0 "$PROGRAM" append bus < in
+seq 4 6 | cmp - out
+test "$(grep -c "couldn't delete .*00000000000000001.seg" err)" = 1
+"$PROGRAM" ack bus city 4-6 2> /dev/full
+test ! -e bus/00000000000000004.seg
+
 expect_exit 1 "$PROGRAM" status tram
 expect_text err 'no spool'
 
