@@ -217,9 +217,13 @@ test "an open segment that can't be read doesn't stop the next record" with scen
     main_host().edit_disk(disk => { disk.denied = [segment_file(1)] })
     expect output_of("append bus", "b\n") == "2\n"
 
-    // A failure may pass, so a read stops at it, and doesn't call the record damaged.
-    stopped = run_command("read bus city")
-    expect stopped.exit_code == 4 and stopped.stdout == ""
+    // A failure may pass, so a read doesn't call the record damaged.
+    expect run_command("read bus city") == CommandResult {
+      exit_code: 4,
+      stdout: "2\tb\n",
+      stderr: "{reason_line(1)}spool: unreadable records: 1\n",
+    }
+
     expect output_of("read bus city --after 1") == "2\tb\n"
     main_host().edit_disk(disk => { disk.denied = [] })
     expect output_of("read bus city") == "1\ta\n2\tb\n"
@@ -287,6 +291,15 @@ fn with_three_segments(scene: fn()) {
 
 // Puts a folder under a segment's name, which then can't be deleted, read or written.
 fn block_name(first: Int) { write_file("{segment_file(first)}/stuck", "x\n") }
+
+// Just these segment files now can't be deleted, read or written.
+fn set_bad_files(bad: [Int]) {
+  main_host().edit_disk(disk => { disk.denied = bad.map(segment_file) })
+}
+
+fn reason_line(first: Int, reason: Str = "access is denied") -> Text {
+  "spool: \"{segment_file(first)}\": {reason}\n"
+}
 
 fn undeleted_line(first: Int, reason: Str = "the folder isn't empty") -> Text {
   "spool: couldn't delete \"{segment_file(first)}\": {reason}\n"
@@ -370,16 +383,71 @@ test "a leftover that can't be written either stops only an append that needs it
     block_name(9)
     warned = CommandResult { stderr: undeleted_line(9) }
     expect run_command("append bus", "gg\nhh\n") == CommandResult { ..warned, stdout: "7\n8\n" }
-    expect run_command("append bus", "ii\n") == CommandResult {
-      exit_code: 4,
-      stderr: "{warned.stderr}spool: \"{segment_file(9)}\": it's a folder\n",
-    }
+    expect run_command("append bus", "ii\n")
+      == CommandResult { exit_code: 4, stderr: warned.stderr + reason_line(9, "it's a folder") }
 
     expect run_command("ack bus city 1-6") == warned
     expect output_of("read bus city") == "7\tgg\n8\thh\n"
 
     remove_file("{segment_file(9)}/stuck")
     expect output_of("append bus", "ii\n") == "9\n"
+  })
+}
+
+test "a read passes over a segment that gives an I/O error, until it can be read" with scenarios {
+  with_three_segments(() => {
+    faults = "error(Disk.read_at_yielding, 2, failed(other))"
+    expect simulate(replay: faults, () => run_command("read bus city")) == CommandResult {
+      exit_code: 4,
+      stdout: "1\taa\n2\tbb\n5\tee\n6\tff\n",
+      stderr: reason_line(3, "the system reported an error") + "spool: unreadable records: 3-4\n",
+    }
+
+    expect output_of("read bus city") == "1\taa\n2\tbb\n3\tcc\n4\tdd\n5\tee\n6\tff\n"
+  })
+}
+
+test "a read names just the unreadable records that it needed" with scenarios {
+  with_three_segments(() => {
+    set_bad_files([3])
+    expect run_command("read bus city --limit 3") == CommandResult {
+      exit_code: 4,
+      stdout: "1\taa\n2\tbb\n5\tee\n",
+      stderr: "{reason_line(3)}spool: unreadable records: 3-4\n",
+    }
+
+    expect output_of("read bus city --limit 2") == "1\taa\n2\tbb\n"
+    expect output_of("read bus city --after 4") == "5\tee\n6\tff\n"
+    expect run_command("read bus city --after 3").stderr.ends_with("unreadable records: 4\n")
+    perform("ack bus city 4")
+    expect run_command("read bus city").stderr.ends_with("unreadable records: 3\n")
+    expect output_of("read bus city --after 3") == "5\tee\n6\tff\n"
+  })
+}
+
+test "unreadable and damaged records are named apart" with scenarios {
+  with_three_segments(() => {
+    write_file(segment_file(5), "c4d28252 5\tXX\n81475006 6\tff\n")
+    remove_file(segment_file(3))
+    block_name(3)
+    set_bad_files([1])
+    reasons = reason_line(1) + reason_line(3, "it's a folder")
+    expect run_command("read bus city") == CommandResult {
+      exit_code: 4,
+      stdout: "6\tff\n",
+      stderr: "{reasons}spool: unreadable records: 1-4\nspool: damaged records: 5\n",
+    }
+  })
+}
+
+test "an unreadable manifest stops a read at once" with scenarios {
+  with_three_segments(() => {
+    remove_file(segment_file(3))  // This makes it load the manifest a second time.
+    (load, stdout) = each((1, ""), (2, "1\taa\n2\tbb\n"))
+    faults = "error(Fs.read, {load}, failed(other))"
+    stopped = refusal(4, `"bus/spool.manifest": the system reported an error`)
+    expect simulate(replay: faults, () => run_command("read bus city"))
+      == CommandResult { ..stopped, stdout }
   })
 }
 
@@ -954,11 +1022,6 @@ fn take_real_step(step: Step, last_id: Int) -> CommandResult {
       CommandResult {}
     }
   }
-}
-
-// Just these segment files now can't be deleted, read or written.
-fn set_bad_files(bad: [Int]) {
-  main_host().edit_disk(disk => { disk.denied = bad.map(segment_file) })
 }
 
 // Takes a step in the spool and in the model, with some files bad just meanwhile, and compares
