@@ -1062,8 +1062,8 @@ test "the command agrees with a simple model" (steps: Steps) with scenarios {
   })
 }
 
-type BadFiles = List<SmallId> where it.size <= 5
-type WornSteps = List<(Step, BadFiles)> where it.size <= 10
+type FewIds = List<SmallId> where it.size <= 5
+type WornSteps = List<(Step, FewIds)> where it.size <= 10
 
 test "whichever files go bad, the command agrees with the model" (steps: WornSteps) with scenarios {
   set_time_limit(120s)
@@ -1075,5 +1075,67 @@ test "whichever files go bad, the command agrees with the model" (steps: WornSte
     }
 
     for (step, bad) in steps { check_step(edit model, step, bad.map(first => Int(first))) }
+  })
+}
+
+// A torn segment has lost its second record.
+type Condition = sound | torn | missing | unopenable | unreadable
+
+// Returns the ids that a read named on its line for this kind of record.
+fn named_ids(stderr: Str, kind: Str) -> List<Int> {
+  lists = stderr.lines().filter_map(line => line.strip_prefix("spool: {kind} records: "))
+  expect lists.size <= 1
+  lists.flat_map(list => list.words().list()).flat_map(word => {
+    span = Span.read(word) else panic("it names only ids and ranges")
+    List.filled_by(span.count(), i => span.first + i)
+  })
+}
+
+test "whichever files are bad, a read prints or names just the waiting records" (
+  conditions: [Condition; 5],
+  acknowledged: FewIds,
+  after: SmallId?,
+  limit: SmallId,
+) with scenarios {
+  with_spool(() => {
+    perform("append bus", List.filled_by(10, i => "{letter(i + 1)}\n").join(""))
+    for id in acknowledged { perform("ack bus city {id}") }
+
+    var unopenable = List<Int>()
+    for index, condition in conditions {
+      first = 2 * index + 1
+      match condition {
+        :sound => {}
+        :torn => write_file(segment_file(first), records.encode(first, letter(first)))
+        :missing => remove_file(segment_file(first))
+        :unopenable => unopenable.push(first)
+        :unreadable => {
+          remove_file(segment_file(first))
+          block_name(first)
+        }
+      }
+    }
+
+    var printed = List<Int>(), damaged = List<Int>(), unreadable = List<Int>()
+    for id in (after else 0) + 1..=10 {
+      if printed.size == limit { break }
+      if acknowledged.any(done => done == id) { continue }
+      match conditions[(id - 1) / 2] {
+        :sound => printed.push(id)
+        :torn if id % 2 == 1 => printed.push(id)
+        :torn | :missing => damaged.push(id)
+        :unopenable | :unreadable => unreadable.push(id)
+      }
+    }
+
+    report = output_of("status bus")
+    set_bad_files(unopenable)
+    ended = run_command("read bus city --after {after else 0} --limit {limit}")
+    expect ended.stdout == printed.map(id => "{id}\t{letter(id)}\n").join("")
+    expect named_ids(ended.stderr, "damaged") == damaged
+    expect named_ids(ended.stderr, "unreadable") == unreadable
+    expect unreadable.all(id => ended.stderr.contains(segment_file(id - (id - 1) % 2)))
+    expect ended.exit_code == if unreadable.size > 0 { 4 } else if damaged.size > 0 { 3 } else { 0 }
+    expect output_of("status bus") == report
   })
 }

@@ -59,6 +59,9 @@ fn Spool.read_segments<E>(
     is_read_before(manifest.last_id + 1, manifest, acknowledged, after, limit, result.runs)
   }
 
+  // No segment's file can stop it. A failure of the output or the manifest always does.
+  claim fails == (deliver failed or Spool.still_lists failed)
+
   var count = 0, damaged = List<Span>()
   for at, segment in manifest.segments {
     spec next = manifest.segments.get(at)?.ids.first else manifest.last_id + 1
