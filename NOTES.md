@@ -6,9 +6,6 @@
   keeps its segments alive until someone acknowledges them in its name.
 - **Is a record "acknowledged by every uploader" when there are no uploaders?** We say no, and keep
   everything for the first one that's added.
-- **Should `read` pass over a segment that the disk won't read?** It stops there and exits with 4,
-  since the failure may pass, and calling the records damaged invites an uploader to give up on
-  them. But a bad sector then holds up every later record, until someone uses `--after` or `ack`.
 - **Should a segment that the manifest doesn't list be set aside instead of deleted?** It looks just
   like a crash's leftover. But if someone restores an older manifest alone, the next change deletes
   the newer records without a word, and uses their ids again.
@@ -26,6 +23,8 @@
 7. A segment file that can't be deleted never stops an acknowledgment, or a record that goes in
    another file, while the disk has room.
 8. A failure to read or delete a file never acknowledges, loses or brings back a record.
+9. A `read` that reaches its end has printed or named every waiting record within its `--after` and
+   `--limit`.
 
 ## Other rules
 - A record is any bytes but a line feed, and may be empty. A carriage return is part of the record.
@@ -51,6 +50,13 @@
   `read`.
 - `read` passes over damaged or missing records, prints the rest, names the damaged ones and exits
   with 3. They don't count toward `--limit`, and they stay waiting until they're acknowledged.
+- `read` also passes over the whole of a segment that's there but can't be opened or read. At its
+  end it gives the disk's reason for each, names the waiting ids past `--after` on one line, as
+  `unreadable records: 3-4`, and exits with 4, even if it names damaged ones on another. They're
+  never called damaged, don't count toward `--limit`, and stay waiting. A `read` that needs nothing
+  from that segment exits with 0.
+- A failure to read the manifest or to write the output stops a `read` at once, and it then doesn't
+  name what it had passed over.
 - If the open segment's end is damaged or can't be read, `append` starts a new segment.
 - A damaged manifest stops every command, and a missing one makes `init` refuse a folder that has
   segments. Nothing is deleted, and there's no repair command, but the segments can be read as text.

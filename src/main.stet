@@ -5,7 +5,7 @@ import system
 import tasks
 import ./ids { IdSet, Span, list_text }
 import ./manifest { Manifest, Name, Refusal, SegmentLimit }
-import ./spool { Problem, Spool, Undeleted }
+import ./spool { PassedOver, Problem, Spool, Undeleted }
 import ./status
 
 // These are the only ways that the folder is changed.
@@ -142,17 +142,27 @@ fn confirm(stored: Span) {
   io.write_stdout(text)
 }
 
-type DamagedRecords { ids: IdSet }
-
 fn print_waiting(spool: Spool, uploader: Name, options: ReadOptions) {
-  var damaged = IdSet.new()
+  var passed_over = PassedOver {}
   io.with_stdout(add => {
-    damaged = spool.read_waiting(uploader, options.after, options.limit, (id, payload) => {
+    passed_over = spool.read_waiting(uploader, options.after, options.limit, (id, payload) => {
       add(concat(["{id}\t", payload, "\n"]))
     })
   })
 
-  if not damaged.runs.is_empty() { fail DamagedRecords { ids: damaged } }
+  if not passed_over.is_empty() { fail passed_over }
+}
+
+fn report_passed_over(passed_over: PassedOver) -> u8 {
+  for reason in passed_over.reasons { Log.line("spool: {reason}") }
+  name_records("unreadable", passed_over.unreadable)
+  name_records("damaged", passed_over.damaged)
+  if passed_over.unreadable.runs.is_empty() { Exit.damaged.code } else { Exit.io_failed.code }
+}
+
+fn name_records(kind: Str, ids: IdSet) {
+  if ids.runs.is_empty() { return }
+  Log.line("spool: {kind} records: {system.unquoted_line(list_text(ids.runs))}")
 }
 
 fn stop(exit: Exit, message: LogLine) -> u8 { io.report(exit.code, "spool: {message}") }
@@ -169,8 +179,7 @@ fn main() -> u8 {
       Problem(:damaged_manifest) => stop(:damaged, "the manifest is damaged")
       Refusal(:unknown_uploader(name)) => stop(:refused, "there's no uploader named {name}")
       Refusal(:unknown_record(id)) => stop(:refused, "there's no record {id} yet")
-      DamagedRecords(damaged) =>
-        stop(:damaged, "damaged records: {system.unquoted_line(list_text(damaged.ids.runs))}")
+      PassedOver(passed_over) => report_passed_over(passed_over)
       UnfinishedLine(_) => stop(:refused, "the last line has no line feed, so it wasn't stored")
       io.Error(reason) => stop(:io_failed, "{reason}")
     }

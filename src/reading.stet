@@ -1,20 +1,30 @@
 // Hands out an uploader's waiting records.
 part of spool
 
+// The waiting records that a read couldn't hand out.
+pub data PassedOver {
+  damaged: IdSet = IdSet.new(),
+  unreadable: IdSet = IdSet.new(),  // These may be intact, since a disk's failure may pass.
+  reasons: List<io.Error> = [],     // There's one for each unreadable segment.
+}
+
+pub fn PassedOver.is_empty(self) -> Bool {
+  @damaged.runs.is_empty() and @unreadable.runs.is_empty()
+}
+
 // Calls `hand_out` with each record that the uploader is waiting for, in order, starting past the
-// id `after` and stopping at `limit` records. Returns the ids that it passed over because they're
-// damaged. It takes no lock, so a slow uploader holds nobody up.
+// id `after` and stopping at `limit` records. It takes no lock, so a slow uploader holds nobody up.
 pub fn Spool.read_waiting<E>(
   self,
   name: Name,
   after: Size,
   limit: Size?,
   hand_out: fn(Id, [u8]) fails E,
-) -> IdSet {
+) -> PassedOver {
   // It's one call of read_segments, on the saved manifest and this uploader's acknowledgments.
   claim Spool.read_segments.calls.size <= 1
   claim if succeeds {
-    last Spool.read_segments returned damaged and damaged == result
+    last Spool.read_segments returned passed_over and passed_over == result
   }
 
   claim before Spool.read_segments(_, manifest, acknowledged, start, most, _) {
@@ -37,7 +47,7 @@ fn Spool.read_segments<E>(
   after: Size,
   limit: Size?,
   hand_out: fn(Id, [u8]) fails E,
-) -> IdSet {
+) -> PassedOver {
   // It hands out only waiting records, each once and in order, and no more than the limit.
   claim before deliver(id, _, _) {
     id > after and manifest.holds(id) and not acknowledged.has(id)
@@ -54,20 +64,28 @@ fn Spool.read_segments<E>(
       and records.has_record(contents, id, payload)
   }
 
-  // It passes over no waiting record in silence, and calls none damaged that isn't.
+  // It passes over no waiting record in silence, and calls none damaged or unreadable that isn't.
   claim if succeeds {
-    is_read_before(manifest.last_id + 1, manifest, acknowledged, after, limit, result.runs)
+    is_read_before(
+      manifest.last_id + 1,
+      manifest,
+      acknowledged,
+      after,
+      limit,
+      result.damaged.runs,
+      result.unreadable.runs,
+    )
   }
 
   // No segment's file can stop it. A failure of the output or the manifest always does.
   claim fails == (deliver failed or Spool.still_lists failed)
 
-  var count = 0, damaged = List<Span>()
+  var count = 0, damaged = List<Span>(), unreadable = List<Span>(), reasons = List<io.Error>()
   for at, segment in manifest.segments {
     spec next = manifest.segments.get(at)?.ids.first else manifest.last_id + 1
 
     invariant count == deliver.calls.size and (limit is not some(most) or count <= most)
-    invariant is_read_before(next, manifest, acknowledged, after, limit, damaged)
+    invariant is_read_before(next, manifest, acknowledged, after, limit, damaged, unreadable)
 
     if count == limit { break }
     if segment.ids.last <= after { continue }
@@ -78,7 +96,13 @@ fn Spool.read_segments<E>(
 
     if waiting.is_empty() { continue }
 
-    contents = @contents(segment) else {
+    found = @contents(segment) catch reason {
+      unreadable.extend(waiting)
+      reasons.push(reason)
+      continue
+    }
+
+    contents = found else {
       // Unless it was acknowledged and deleted while we were reading, it has been lost.
       if @still_lists(segment) { damaged.extend(waiting) }
       continue
@@ -93,11 +117,11 @@ fn Spool.read_segments<E>(
       spec first = waiting.get(index)?.first else segment.ids.last + 1
 
       invariant count == deliver.calls.size and (limit is not some(most) or count <= most)
-      invariant is_read_before(first, manifest, acknowledged, after, limit, damaged)
+      invariant is_read_before(first, manifest, acknowledged, after, limit, damaged, unreadable)
 
       for id in span.first..span.last + 1 {
         invariant count == deliver.calls.size and (limit is not some(most) or count <= most)
-        invariant is_read_before(id, manifest, acknowledged, after, limit, damaged)
+        invariant is_read_before(id, manifest, acknowledged, after, limit, damaged, unreadable)
 
         prove is_among(waiting, id)
         if count == limit { break }
@@ -111,7 +135,7 @@ fn Spool.read_segments<E>(
     }
   }
 
-  IdSet.of(damaged)
+  PassedOver { damaged: IdSet.of(damaged), unreadable: IdSet.of(unreadable), reasons }
 }
 
 // A claim can't name the calls of a parameter, so every record goes out through here.
@@ -121,8 +145,8 @@ spec fn all_delivered_before(id: Int) -> Bool {
   every deliver(earlier, _, _) returned _ { earlier < id }
 }
 
-// Whether a read has accounted for each waiting record before `next`, and has only called a record
-// damaged if it's waiting and couldn't be read.
+// Whether a read has accounted for each waiting record before `next`, and has named only waiting
+// ones, each as the one kind that it is.
 spec fn is_read_before(
   next: Int,
   manifest: Manifest,
@@ -130,11 +154,14 @@ spec fn is_read_before(
   after: Int,
   limit: Size?,
   damaged: [Span],
+  unreadable: [Span],
 ) -> Bool {
   all_delivered_before(next) and every id: Int {
     is_waiting = id > after and manifest.holds(id) and not acknowledged.has(id)
     if is_among(damaged, id) {
-      is_waiting and was_unreadable(id)
+      is_waiting and id < next and was_damaged(id) and not is_among(unreadable, id)
+    } else if is_among(unreadable, id) {
+      is_waiting and id < next and was_unreadable(id)
     } else {
       not is_waiting or id >= next or is_dealt_with(id, limit)
     }
@@ -149,10 +176,15 @@ spec fn is_dealt_with(id: Int, limit: Size?) -> Bool {
 }
 
 // Its segment's file is missing, or has no intact line for it.
-spec fn was_unreadable(id: Int) -> Bool {
+spec fn was_damaged(id: Int) -> Bool {
   any Spool.contents(_, segment) returned found {
     segment.ids.has(id) and (found is not some(contents) or records.lacks_record(contents, id))
   }
+}
+
+// The disk failed to open or read its segment's file.
+spec fn was_unreadable(id: Int) -> Bool {
+  any Spool.contents(_, segment) failed { segment.ids.has(id) }
 }
 
 fn Spool.still_lists(self, segment: Segment) -> Bool {

@@ -20,6 +20,24 @@ grep -q '^uploader city: cursor 0, 500000 waiting: 1 3 5 ' status
 "$PROGRAM" read bus city > odd
 awk 'NR % 2' waiting | cmp - odd
 
+# Every waiting id of an unreadable segment is named, however long that line gets.
+first=bus/00000000000000001.seg
+mv "$first" aside
+mkdir "$first"
+code=0
+"$PROGRAM" read bus city > rest 2> named || code=$?
+test "$code" = 4
+{ sed -n 's/^spool: unreadable records: //p' named | tr ' ' '\n'; cut -f1 rest; } > accounted
+seq 1 2 1000000 | cmp - accounted
+
+# Output that can't be written stops the read, and isn't taken for another bad segment.
+code=0
+"$PROGRAM" read bus city > /dev/full 2> stopped || code=$?
+test "$code" = 4
+test "$(cat stopped)" = 'spool: "standard output": the disk is full'
+rmdir "$first"
+mv aside "$first"
+
 seq 3 2 1000000 | xargs "$PROGRAM" ack bus city
 test "$(echo bus/*.seg)" = bus/00000000000000001.seg
 "$PROGRAM" ack bus city 1
