@@ -35,6 +35,9 @@ pub fn Spool.read_waiting<E>(
       and most == limit
   }
 
+  // Whatever it meets, it changes no file.
+  claim never uses files except [files.read, io.sync]
+
   manifest = @load()
   acknowledged = manifest.uploaders.get(name) else fail Refusal.unknown_uploader(name)
   @read_segments(manifest, acknowledged, after, limit, hand_out)
@@ -188,6 +191,7 @@ spec fn was_unreadable(id: Int) -> Bool {
 }
 
 fn Spool.still_lists(self, segment: Segment) -> Bool {
+  claim if fails { Spool.load failed }
   claim if succeeds {
     last Spool.load returned now
       and result == any kept in now.segments { kept.ids.first == segment.ids.first }
@@ -201,6 +205,7 @@ fn Spool.contents(self, segment: Segment) -> List<u8>? {
   claim never uses files except [files.read]
   claim before io.open(path) { path == @segment_path(segment.ids.first) }
   claim if succeeds and result is none { io.open failed io.Error { reason: :missing, .. } }
+  claim if fails { io.open failed or io.File.read_at failed }
   claim every stored: List<u8> {
     if succeeds
         and result is some(confirmed)
