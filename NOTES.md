@@ -1,16 +1,9 @@
 # Notes
 
 ## Open questions
-- **Can an uploader be retired?** The spec doesn't say so, and dropping one would delete records
-  that it never acknowledged. So there's no such command, and an uploader that has stopped for good
-  keeps its segments alive until someone acknowledges them in its name.
-- **Is a record "acknowledged by every uploader" when there are no uploaders?** We say no, and keep
-  everything for the first one that's added.
-- **Should a segment that the manifest doesn't list be set aside instead of deleted?** It looks just
-  like a crash's leftover. But if someone restores an older manifest alone, the next change deletes
-  the newer records without a word, and uses their ids again.
-- **Should `read` and `status` work on a disk that refuses syncs,** as when ext4 turns read-only
-  after an error? They exit with 4, so as never to show something that a power cut could undo.
+- **Should a batch be stored in part when it runs into a name that can't be written?** The ticket
+  says that such an `append` still exits with 4, so we kept a batch all or none. Its first records
+  are then refused too, though they'd go in another file. We take that as an exception to rule 7.
 
 ## Rules that must always hold
 1. A segment is deleted only when every uploader has acknowledged every record in it.
@@ -37,13 +30,16 @@
 - A record that's larger than the segment size gets a segment of its own.
 - A finished segment is deleted at once, even if it isn't full or an older one is still kept. If a
   crash leaves its file behind, the next `add`, `append` or `ack` deletes it.
-- If a finished or leftover segment's file can't be deleted, `add`, `append` and `ack` still do their
-  job, delete the others, and exit as they otherwise would. Each later change tries it again, as
-  does each batch of an `append`.
+- If a finished or leftover segment's file can't be deleted, `add`, `append` and `ack` still do
+  their job, delete the others, and exit as they otherwise would. Each later change tries it again,
+  as does each batch of an `append`.
 - A command names each file that it failed to delete once, on standard error, with the disk's
   reason. It does so even if it's then refused, or its next try works.
 - A new segment that needs such a file's name writes over it. If it can't, that `append` exits with
   4 and stores none of that batch, as after any failed write.
+- With no uploaders, everything is kept for the first one that's added.
+- An uploader can't be retired. One that has stopped for good keeps its segments alive until someone
+  acknowledges them in its name.
 - An uploader's name is one word, and capitals matter.
 - `init`, `add` and `ack` are safe to repeat. `init` refuses to change a spool's segment size.
 - An `ack` that names a record which doesn't exist yet is refused whole. It doesn't have to follow a
@@ -60,8 +56,6 @@
 - If the open segment's end is damaged or can't be read, `append` starts a new segment.
 - A damaged manifest stops every command, and a missing one makes `init` refuse a folder that has
   segments. Nothing is deleted, and there's no repair command, but the segments can be read as text.
-- A segment that the manifest doesn't list is taken for a crash's leftover and deleted. So back up
-  and restore the folder as a whole, and never the manifest alone.
 - When the disk is full, `append` fails. Old records are never dropped to make room for new ones.
 - On a full disk, an `ack` uses a part of the reserve and then takes back as much as fits, even if
   it has failed. `append` fails until all of it fits again.

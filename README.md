@@ -40,6 +40,11 @@ crashes in between, it gets those records again, with the same ids.
 The exit code is 1 for a refusal, 2 for a wrong command line, 3 for damaged data, and 4 if a file or
 a stream failed, as on a full disk. NOTES.md has the finer rules.
 
+The spool carries on past a bad segment file. If a finished one can't be deleted, `add`, `append`
+and `ack` name it on standard error and still do their job. If one can't be read, `read` prints the
+other records, names the rest as `unreadable records: 3-4`, and exits with 4. Those stay waiting and
+may be readable later, so an uploader should acknowledge just the ids that it got.
+
 ## The files
 
 - `00000000000000001.seg` is a segment, named for its first record. Each record is a line with a
@@ -55,6 +60,20 @@ reserve is a file of zeros, so it holds no room on one that compresses.
 
 The engine is src/spool.stet, with its reads in src/reading.stet. Its decisions are made in
 src/manifest.stet and src/batch.stet.
+
+## Limits
+
+- A segment that the manifest doesn't list is deleted, since it can't be told from a crash's
+  leftover. **Restoring an older manifest alone loses the newer records and reuses their ids,** so
+  back up and restore the folder as a whole.
+- `read` and `status` exit with 4 on a disk that refuses syncs, as when ext4 turns read-only after
+  an error. Copy the whole folder to a sound disk and read it there.
+- The reserve can be lost. On a full disk, another program may take the part that an `ack` is using,
+  during the `ack` or after a crash in it. The spool can lose about 15 such parts before someone has
+  to free space by hand. With more than about 20,000 gaps, one may be too many. A partition of the
+  spool's own avoids this.
+- If the next segment needs the name of a file that can be neither deleted nor written, each
+  `append` that needs it exits with 4, until the file is mended or moved away.
 
 ## What's proved, and what isn't
 
@@ -79,14 +98,18 @@ src/manifest.stet and src/batch.stet.
   segment that lists it. No write or cut starts inside a segment's confirmed bytes.
 - The bytes that a save wrote load as the same manifest.
 - A segment is deleted only if the manifest that was just loaded or saved doesn't list it.
+- The step that deletes segments tries each unlisted one that it finds, and fails only if it can't
+  list the folder.
 
 **Proved,** of the records that a read passes on to be printed, by its function `deliver`:
 - It hands out only records that the uploader is waiting for, each once and in order, within
   `--after` and `--limit`. Each is a whole line in its own segment's confirmed bytes, with that id
   and a correct checksum.
 - If it runs to its end, each of the other waiting records is past the limit, was released during
-  the read, or is reported as damaged. A record is reported only if its file is missing or has no
-  intact line for it.
+  the read, or is reported as either damaged or unreadable. It's called damaged only if its file is
+  missing or has no intact line for it, and unreadable only if opening or reading that file failed.
+- Once it has found the uploader, it fails exactly when passing a record on, or loading the manifest
+  again, has failed. It changes no file.
 
 These proofs are each about one command, and stop at the calls that it makes. They don't say what
 the disk holds after a crash, or that the lock keeps other programs out. A correct checksum makes
@@ -104,7 +127,7 @@ consistency each time that it's loaded.
   million records.
 - That valid commands succeed, and that a released segment's file does get deleted.
 - Commands that run at once, including `init`, and what happens around damaged files.
+- That a change still does its job beside a file that can't be deleted, and names it once. Drawn
+  sets of bad files are compared with the model, for changes and for reads.
 - Draining a full disk, which is simulated: with many gaps, after a crash or a disk error, and while
-  something keeps filling it. Another program may take the part of the reserve that an `ack` is
-  using, during the `ack` or after a crash in it. The spool can lose about 15 such parts before
-  someone has to free space by hand. With more than about 20,000 gaps, one may be too many.
+  something keeps filling it.
