@@ -1,9 +1,7 @@
 # Notes
 
 ## Open questions
-- **Should a batch be stored in part when it runs into a name that can't be written?** The ticket
-  says that such an `append` still exits with 4, so we kept a batch all or none. Its first records
-  are then refused too, though they'd go in another file. We take that as an exception to rule 7.
+None.
 
 ## Rules that must always hold
 1. A segment is deleted only when every uploader has acknowledged every record in it.
@@ -14,25 +12,34 @@
 5. A half-written or damaged record is never handed out.
 6. An acknowledgment counts only for the uploader that made it, and for the records that it names.
 7. A segment file that can't be deleted never stops an acknowledgment, or a record that goes in
-   another file, while the disk has room.
+   another file, while the disk has room. The exception is that a batch is all or none: if one of
+   its records needs a name that can be neither deleted nor written, the whole batch is refused.
 8. A failure to read or delete a file never acknowledges, loses or brings back a record.
 9. A `read` that reaches its end has printed or named every waiting record within its `--after` and
    `--limit`.
+10. Until it's forgotten, each of a source's numbers is stored at most once, whatever is resent,
+    crashes or runs at the same time.
+11. A number is never answered with `repeat`, or listed as stored, unless its record was stored and
+    would have survived a power cut.
 
 ## Other rules
 - A record is any bytes but a line feed, and may be empty. A carriage return is part of the record.
 - A last line with no line feed may be half of a record, so `append` refuses it and exits with 1.
   The lines before it are stored.
 - A record whose id wasn't printed before a crash or a failure may or may not have been stored, so
-  sending it again may repeat it under a new id. Lines that were piped in together may be stored in
-  separate batches, but none is stored without those before it.
+  sending it again without `--source` may repeat it under a new id. Lines that were piped in
+  together may be stored in separate batches, but none is stored without those before it.
+- With `--source`, a batch that fails gets no answers, even for its repeats and refused lines. The
+  `append` stops there, with that failure's message and exit code alone.
+- Lines count from 1 over the whole input, and an empty one is refused. If one was refused and the
+  last has no line feed, standard error says both.
 - Ids count from 1, and a stored record's id is never used again.
 - A record that's larger than the segment size gets a segment of its own.
 - A finished segment is deleted at once, even if it isn't full or an older one is still kept. If a
-  crash leaves its file behind, the next `add`, `append` or `ack` deletes it.
-- If a finished or leftover segment's file can't be deleted, `add`, `append` and `ack` still do
-  their job, delete the others, and exit as they otherwise would. Each later change tries it again,
-  as does each batch of an `append`.
+  crash leaves its file behind, the next `add`, `append`, `ack` or `forget` deletes it.
+- If a finished or leftover segment's file can't be deleted, `add`, `append`, `ack` and `forget`
+  still do their job, delete the others, and exit as they otherwise would. Each later change tries
+  it again, as does each batch of an `append`, even one that stores nothing.
 - A command names each file that it failed to delete once, on standard error, with the disk's
   reason. It does so even if it's then refused, or its next try works.
 - A new segment that needs such a file's name writes over it. If it can't, that `append` exits with
@@ -40,7 +47,7 @@
 - With no uploaders, everything is kept for the first one that's added.
 - An uploader can't be retired. One that has stopped for good keeps its segments alive until someone
   acknowledges them in its name.
-- An uploader's name is one word, and capitals matter.
+- An uploader's or a source's name is one word, and capitals matter.
 - `init`, `add` and `ack` are safe to repeat. `init` refuses to change a spool's segment size.
 - An `ack` that names a record which doesn't exist yet is refused whole. It doesn't have to follow a
   `read`.
@@ -62,3 +69,5 @@
 - A change that adds gaps, an uploader or segments fails as on a full disk if it would leave too
   little room for the next `ack`. An `ack` that adds no gap isn't held back, so an uploader that
   gets this failure should go back to its oldest records.
+- A batch with a new number fails as on a full disk unless it would leave the reserve with room for
+  the new manifest and 128 KiB more, so the next `ack` can even add gaps.
