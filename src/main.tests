@@ -1,4 +1,5 @@
 // These tests run the real main on a simulated machine.
+import codec
 import sim
 import tasks
 import server/scenarios {
@@ -90,6 +91,28 @@ test "a damaged manifest is neither believed nor replaced" with scenarios {
         expect run_command("init bus") == refusal(3, "the manifest is damaged")
       }
     }
+  })
+}
+
+// The program wrote these files before it had sources.
+fn with_older_spool(scene: fn()) {
+  saved = "3959014584a525ee813cd793d7181ea102a645fcfa43332d34181c6244636974798109f76243312d32413404"
+  scenarios.run(main, autostart: false, () => {
+    write_file("bus/spool.manifest", codec.from_hex(saved) else panic("that's hex"))
+    write_file(segment_file(3), "4ff926fa 3\tcc\nf85e339e 4\tdd\n")
+    scene()
+  })
+}
+
+test "a spool from before sources opens intact, and has none" with scenarios {
+  with_older_spool(() => {
+    expect output_of("read bus city") == "3\tcc\n"
+    expect output_of("status bus") == """
+      4 records appended
+      uploader city: cursor 2, 1 waiting: 3
+      segment 3-4: 28 bytes, kept for city
+
+      """
   })
 }
 

@@ -1,5 +1,6 @@
-// What a spool knows, apart from the records' bytes: which segments hold which records, and what
-// each uploader has acknowledged. All of the spool's decisions are made here, without any files.
+// What a spool knows, apart from the records' bytes: which segments hold which records, what each
+// uploader has acknowledged, and which numbers each source has stored. All of the spool's decisions
+// are made here, without any files.
 import bytes { Bytes }
 import ./ids { Id, IdSet, Span, is_among }
 
@@ -20,6 +21,8 @@ pub type Manifest {
   pub readonly last_id: Size = 0,
   pub readonly segments: List<Segment> = [],
   pub readonly uploaders: Map<Name, IdSet> = Map(),
+  // Each source's own numbers, which aren't record ids. The oldest source is first.
+  pub readonly sources: Map<Name, IdSet> = Map(),
 }
   claim every i in 1..@segments.size { @segments[i - 1].ids.last < @segments[i].ids.first }
   claim every segment in @segments { segment.ids.last <= @last_id }
@@ -194,6 +197,47 @@ pub fn Manifest.acknowledge(edit self, name: Name, spans: [Span]) {
   }
 
   acknowledged.add_all(spans)
+}
+
+pub spec fn Manifest.has_number(self, source: Name, number: Int) -> Bool {
+  @sources.get(source) is some(numbers) and numbers.has(number)
+}
+
+// Returns the numbers that the source has stored, which are none if it's unknown.
+pub fn Manifest.numbers_of(self, source: Name) -> IdSet {
+  claim every number: Int { result.has(number) == @has_number(source, number) }
+
+  @sources.get(source) else IdSet.new()
+}
+
+// Records that the source has stored these numbers.
+pub fn Manifest.add_numbers(edit self, source: Name, numbers: [Span]) {
+  proved require not numbers.is_empty()  // A source exists only once it has stored a record.
+  claim every number: Int {
+    @has_number(source, number)
+      == ((old self).has_number(source, number) or is_among(numbers, number))
+  }
+
+  claim @has_other_sources_of(old self, source)
+  claim identical(self, Manifest { ..old self, sources: @sources })
+
+  @sources.get_or_insert(source, IdSet.new()).add_all(numbers)
+}
+
+// Removes the source, if it's there, and so frees its numbers.
+pub fn Manifest.forget(edit self, source: Name) {
+  claim not @sources.has(source)
+  claim @has_other_sources_of(old self, source)
+  claim identical(self, Manifest { ..old self, sources: @sources })
+
+  @sources.retain((name, _) => name != source)  // The others stay in order.
+}
+
+// Whether every source but this one is just as it was in `earlier`.
+pub spec fn Manifest.has_other_sources_of(self, earlier: Manifest, source: Name) -> Bool {
+  every other: Name {
+    other == source or @sources.get(other) == earlier.sources.get(other)
+  }
 }
 
 // Drops the segments that every uploader is finished with, wherever they are in the series. With no

@@ -56,3 +56,17 @@ test "a refused acknowledgment changes nothing" {
   expect manifest.acknowledge("depot", [span(1, 1)]) fails :unknown_uploader("depot")
   expect manifest.uploaders["city"].cursor() == 0
 }
+
+test "each source has its own numbers, and forgetting one keeps the others in order" {
+  var manifest = with_records(0, ["door"])
+  manifest.add_numbers("door", [span(5, 5), span(1, 1)])
+  manifest.add_numbers("fare", [span(2, 2)])
+  manifest.add_numbers("axle", [span(1, 1)])
+  manifest.add_numbers("door", [span(4, 4)])
+  expect manifest.numbers_of("door").runs == [span(1, 1), span(4, 5)]
+
+  manifest.forget("door")
+  expect manifest.numbers_of("door").runs.is_empty() and manifest.uploaders.has("door")
+  manifest.add_numbers("door", [span(9, 9)])
+  expect manifest.sources.keys() == ["fare", "axle", "door"]
+}
