@@ -5,6 +5,7 @@ import system
 import tasks
 import ./ids { IdSet, Span, list_text }
 import ./manifest { Manifest, Name, Refusal, SegmentLimit }
+import ./numbered { Answer }
 import ./spool { PassedOver, Problem, Spool, Undeleted }
 import ./status
 
@@ -27,8 +28,8 @@ claim never uses Spool.delete_segment except [Spool.sweep]
 claim never uses Spool.sweep except [Spool.change]
 
 // Only an append writes to segments or lists new records, and only an ack acknowledges any.
-claim never uses Spool.write except [Spool.append]
-claim never uses Manifest.append except [Spool.append]
+claim never uses Spool.write except [Spool.append, Spool.append_numbered]
+claim never uses Manifest.append except [Spool.append, Spool.append_numbered]
 claim never uses Manifest.acknowledge except [Spool.acknowledge]
 
 // What's saved was worked out under one hold of the lock, so it can't undo another command's work.
@@ -49,16 +50,24 @@ claim before Spool.save(manifest: saved) inside Spool.create, Spool.change {
 type Command =
   | init(dir: cli.File, InitOptions)  // make a spool
   | add(dir: cli.File, uploader: Name)  // add an uploader, which starts at the oldest record held
-  | append(dir: cli.File)  // store each line of standard input, and print its id
+  | append(dir: cli.File, AppendOptions)  // store each line of standard input, and print its id
   | read(dir: cli.File, uploader: Name, ReadOptions)  // print what it hasn't acknowledged
   | ack(dir: cli.File, uploader: Name, ids: Spans)  // acknowledge records, as in 3 7-12
   | status(dir: cli.File)  // show what is still waiting
+  | stored(dir: cli.File, source: Name)  // print the numbers that a source has stored
 
 type Spans = List<Span> where it.size > 0
 
 data InitOptions {
   segment_bytes: SegmentLimit = 1_048_576,  // start a new segment at this size
 }
+
+data AppendOptions {
+  // each line is this source's number, a tab and a record, which is stored only once
+  source: Name?,
+}
+
+AppendOptions is cli.Cli { source as "--source NAME" }
 
 data ReadOptions {
   limit: Size?,     // print at most this many records
@@ -86,28 +95,49 @@ fn run(command: Command, edit warnings: Warnings) {
   match command {
     :init(dir, options) => Spool(dir.path()).create(options.segment_bytes)
     :add(dir, uploader) => Spool(dir.path()).add_uploader(uploader, edit warnings.undeleted)
-    :append(dir) => append_input(Spool(dir.path()), edit warnings)
+    :append(dir, options) => append_input(Spool(dir.path()), options.source, edit warnings)
     :read(dir, uploader, options) => print_waiting(Spool(dir.path()), uploader, options)
     :ack(dir, uploader, ids) =>
       Spool(dir.path()).acknowledge(uploader, ids, edit warnings.undeleted)
     :status(dir) => io.write_stdout(status.report(Spool(dir.path()).load()))
+    :stored(dir, source) => print_runs(Spool(dir.path()).load().numbers_of(source))
   }
 }
 
-type UnfinishedLine {}
+fn print_runs(numbers: IdSet) {
+  io.write_stdout(numbers.runs.map(span => "{span}\n").join(""))
+}
+
+// What was wrong with an input whose other lines have all been handled.
+type BadInput { first_refused_line: Int?, is_unfinished: Bool }
 
 // Stores lines as they arrive, so that a producer can keep its pipe open all day.
-fn append_input(spool: Spool, edit warnings: Warnings) {
+fn append_input(spool: Spool, source: Name?, edit warnings: Warnings) {
   claim before confirm(stored) { last Spool.append returned stored }
 
   _ = spool.load()  // A wrong folder is reported before the first line comes.
 
-  var input = io.stdin(), unfinished = 0
+  var input = io.stdin(), unfinished = 0, line_count = 0, first_refused_line: Int? = none
   while input.fill(unfinished + 1) > unfinished {
     gather(edit input)
     if input.buffered()[unfinished..].find_last('\n') is some(offset) {
       end = unfinished + offset
-      confirm(spool.append(input.buffered()[..end].split('\n').list(), edit warnings.undeleted))
+      lines = input.buffered()[..end].split('\n').list()
+      if source is some(name) {
+        answers = spool.append_numbered(
+          name,
+          lines.map(line => numbered.parse(line)),
+          edit warnings.undeleted,
+        )
+        print_answers(answers)
+        if first_refused_line is none and answers.find(:refused) is some(index) {
+          first_refused_line = line_count + index + 1
+        }
+      } else {
+        confirm(spool.append(lines, edit warnings.undeleted))
+      }
+
+      line_count += lines.size
       warnings.print_new()
       input.skip(end + 1)
     }
@@ -116,7 +146,10 @@ fn append_input(spool: Spool, edit warnings: Warnings) {
   }
 
   // The producer may have died in the middle of a record.
-  if unfinished > 0 { fail UnfinishedLine {} }
+  is_unfinished = unfinished > 0
+  if is_unfinished or first_refused_line is not none {
+    fail BadInput { first_refused_line, is_unfinished }
+  }
 }
 
 const batch_bytes = 4_194_304
@@ -140,6 +173,24 @@ fn confirm(stored: Span) {
   var text = ""
   for id in stored.first..=stored.last { text.add("{id}\n") }
   io.write_stdout(text)
+}
+
+fn print_answers(answers: [Answer]) {
+  var text = ""
+  for answer in answers { text.add("{answer}\n") }
+  io.write_stdout(text)
+}
+
+fn report_bad_input(bad: BadInput) -> u8 {
+  if bad.first_refused_line is some(line) {
+    Log.line("spool: line {line} has no tab or a bad number, so it was refused")
+  }
+
+  if bad.is_unfinished {
+    Log.line("spool: the last line has no line feed, so it wasn't stored")
+  }
+
+  Exit.refused.code
 }
 
 fn print_waiting(spool: Spool, uploader: Name, options: ReadOptions) {
@@ -180,7 +231,7 @@ fn main() -> u8 {
       Refusal(:unknown_uploader(name)) => stop(:refused, "there's no uploader named {name}")
       Refusal(:unknown_record(id)) => stop(:refused, "there's no record {id} yet")
       PassedOver(passed_over) => report_passed_over(passed_over)
-      UnfinishedLine(_) => stop(:refused, "the last line has no line feed, so it wasn't stored")
+      BadInput(bad) => report_bad_input(bad)
       io.Error(reason) => stop(:io_failed, "{reason}")
     }
   }

@@ -300,6 +300,108 @@ test "a change clears away a crash's segments, and leaves other files alone" wit
   })
 }
 
+// Sources
+
+const append_door = "append bus --source door"
+
+fn refused_line(line: Int) -> Text {
+  "spool: line {line} has no tab or a bad number, so it was refused\n"
+}
+
+const unfinished_line = "spool: the last line has no line feed, so it wasn't stored\n"
+
+test "each numbered line gets an id, or is a repeat, or is refused" with scenarios {
+  scenarios.run(main, autostart: false, () => {
+    perform("init bus --segment-bytes 30")
+    perform("add bus city")
+    expect output_of(append_door, "1\taa\n2\tbb\n2\tXX\n5\tee\n") == "1\n2\nrepeat\n3\n"
+    perform("ack bus city 1-2")
+    expect run_command(append_door, "001\taa\n3\tc\tc\n0\tzz\n4\n6\t\n7\thalf") == CommandResult {
+      exit_code: 1,
+      stdout: "repeat\n4\nrefused\nrefused\n5\n",
+      stderr: refused_line(3) + unfinished_line,
+    }
+
+    expect output_of("read bus city") == "3\tee\n4\tc\tc\n5\t\n"
+    expect output_of("stored bus door") == "1-3\n5-6\n"
+    expect output_of("status bus") == """
+      5 records appended
+      uploader city: cursor 2, 3 waiting: 3-5
+      source door: 5 stored: 1-3 5-6
+      segment 3-4: 29 bytes, kept for city
+      segment 5: 12 bytes, kept for city
+
+      """
+  })
+}
+
+test "sources share a spool with each other and with plain appends" with scenarios {
+  with_older_spool(() => {
+    expect output_of(append_door, "9\ta\n") == "5\n"
+    expect output_of("append bus", "9\tb\n") == "6\n"
+    expect output_of("append bus --source city", "9\tc\n") == "7\n"
+    expect output_of(append_door, "999999999999999\td\n9\te\n") == "8\nrepeat\n"
+    expect output_of("read bus city") == "3\tcc\n5\ta\n6\t9\tb\n7\tc\n8\td\n"
+    expect output_of("stored bus door") == "9\n999999999999999\n"
+    expect output_of("status bus")
+      .contains("\nsource door: 2 stored: 9 999999999999999\nsource city: 1 stored: 9\nsegment")
+  })
+}
+
+test "a source exists only once it has stored a record" with scenarios {
+  with_spool(() => {
+    before = output_of("status bus")
+    expect output_of(append_door, "") == ""
+    expect run_command(append_door, "\n")
+      == CommandResult { exit_code: 1, stdout: "refused\n", stderr: refused_line(1) }
+    expect run_command(append_door, "1\ta")
+      == CommandResult { exit_code: 1, stderr: unfinished_line }
+    expect output_of("stored bus door") == ""
+    expect output_of("status bus") == before
+  })
+}
+
+test "a source needs a spool, and a name of one word" with scenarios {
+  with_spool(() => {
+    (command, option) = each(("append", "--source"), ("stored", ""))
+    expect run_command("{command} tram {option} door")
+      == refusal(1, "there's no spool in that folder")
+    for name in ["", "''", "'two words'", "'bell\u{7}'"] {
+      expect run_command("{command} bus {option} {name}").exit_code == 2
+    }
+  })
+}
+
+test "a number is a repeat even if its record is damaged" with scenarios {
+  with_spool(() => {
+    perform(append_door, "1\ta\n")
+    remove_file(segment_file(1))
+    expect output_of(append_door, "1\ta\n") == "repeat\n"
+  })
+}
+
+test "an open pipe gets each answer as its line ends, and counts lines throughout" with scenarios {
+  with_spool(() => {
+    producer = start_command(append_door)
+    var printed = ""
+    for (piece, answers) in [
+      ("1\ta\n1", "1\n"),
+      ("0\tb\n", "2\n"),
+      ("1\tc\n", "repeat\n"),
+      ("10\td\nx\n", "repeat\nrefused\n"),
+      ("y\n", "refused\n"),
+      ("2\te\n", "3\n"),
+    ] {
+      producer.type_text(piece)
+      printed.add(answers)
+      expect becomes_true(1s, () => producer.stdout() == printed)
+    }
+
+    producer.close_input()
+    expect producer.wait_for_exit(1s) == 1 and producer.stderr() == refused_line(5)
+  })
+}
+
 // A worn card
 
 // The one uploader is waiting for segments 1-2, 3-4 and 5-6.

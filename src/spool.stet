@@ -11,6 +11,7 @@ import io
 import ./batch { Piece, lay_out }
 import ./ids { Id, IdSet, Span, is_among }
 import ./manifest { Manifest, Name, Refusal, Segment, SegmentLimit }
+import ./numbered { Answer, Numbered, sift }
 import ./records
 
 pub type Problem = no_spool | damaged_manifest | lost_manifest | other_limit(SegmentLimit)
@@ -291,6 +292,32 @@ pub fn Spool.append(self, payloads: [[u8]], edit undeleted: Undeleted) -> Span {
     @write_records(edit manifest, payloads)
   })
 }
+
+// Stores the lines whose numbers are new to the source, all or none, and answers each line once
+// that answer would survive a power cut. A line that's none is refused.
+pub fn Spool.append_numbered(
+  self,
+  source: Name,
+  lines: [Numbered?],
+  edit undeleted: Undeleted,
+) -> List<Answer> {
+  // The records and their numbers are saved in one manifest, so no crash can part them.
+  @change(edit undeleted, (edit manifest) => {
+    sifted = sift(lines, manifest.numbers_of(source), manifest.last_id)
+    if sifted.fresh.is_empty() { fail NothingNew { answers: sifted.answers } }
+
+    @keep_reserve(reserve_for(manifest))
+    _ = @write_records(edit manifest, sifted.fresh.map(record => record.payload))
+    manifest.add_numbers(source, sifted.fresh.map(record => record.span()))
+    sifted.answers
+  }) catch NothingNew(unchanged) {
+    unchanged.answers
+  }
+}
+
+// This ends a change before it writes anything, so that repeats are answered even on a full disk.
+// They need no save, since loading the manifest has made it durable.
+type NothingNew { answers: List<Answer> }
 
 fn Spool.write_records(self, edit manifest: Manifest, payloads: [[u8]]) -> Span {
   claim if succeeds {

@@ -17,6 +17,11 @@ pub fn report(manifest: Manifest) -> Text {
     text.add("\n")
   }
 
+  for name, numbers in manifest.sources {
+    count = numbers.runs.sum(span => span.count())
+    text.add("source {name}: {count} stored: {list_text(numbers.runs)}\n")
+  }
+
   for segment in manifest.segments {
     holders = manifest.uploaders.filter_map((name, acknowledged) => {
       if acknowledged.has_all(segment.ids) { none } else { copy name }
