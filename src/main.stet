@@ -55,6 +55,7 @@ type Command =
   | ack(dir: cli.File, uploader: Name, ids: Spans)  // acknowledge records, as in 3 7-12
   | status(dir: cli.File)  // show what is still waiting
   | stored(dir: cli.File, source: Name)  // print the numbers that a source has stored
+  | forget(dir: cli.File, source: Name)  // remove a source, so that its numbers can be used again
 
 type Spans = List<Span> where it.size > 0
 
@@ -101,6 +102,7 @@ fn run(command: Command, edit warnings: Warnings) {
       Spool(dir.path()).acknowledge(uploader, ids, edit warnings.undeleted)
     :status(dir) => io.write_stdout(status.report(Spool(dir.path()).load()))
     :stored(dir, source) => print_runs(Spool(dir.path()).load().numbers_of(source))
+    :forget(dir, source) => Spool(dir.path()).forget(source, edit warnings.undeleted)
   }
 }
 

@@ -332,6 +332,9 @@ test "each numbered line gets an id, or is a repeat, or is refused" with scenari
       segment 5: 12 bytes, kept for city
 
       """
+
+    expect output_of("forget bus door") == ""
+    expect output_of(append_door, "5\tnew\n1\tnew\n5\tnew\n") == "6\n7\nrepeat\n"
   })
 }
 
@@ -363,7 +366,7 @@ test "a source exists only once it has stored a record" with scenarios {
 
 test "a source needs a spool, and a name of one word" with scenarios {
   with_spool(() => {
-    (command, option) = each(("append", "--source"), ("stored", ""))
+    (command, option) = each(("append", "--source"), ("stored", ""), ("forget", ""))
     expect run_command("{command} tram {option} door")
       == refusal(1, "there's no spool in that folder")
     for name in ["", "''", "'two words'", "'bell\u{7}'"] {
@@ -399,6 +402,32 @@ test "an open pipe gets each answer as its line ends, and counts lines throughou
 
     producer.close_input()
     expect producer.wait_for_exit(1s) == 1 and producer.stderr() == refused_line(5)
+  })
+}
+
+test "forgetting a source changes nothing else, and is safe to repeat" with scenarios {
+  with_backlog(() => {
+    for name in ["city", "fare", "axle"] { perform("append bus --source {name}", "1\tx\n") }
+    before = views.map(view => output_of(view)).join("")
+    for name in ["city", "city", "depot"] {
+      expect output_of("forget bus {name}") == ""
+      expect views.map(view => output_of(view)).join("")
+        == before.replace("source city: 1 stored: 1\n", "")
+    }
+  })
+}
+
+test "forgetting frees the numbers of an append that's already running" with scenarios {
+  with_spool(() => {
+    producer = start_command(append_door)
+    producer.type_text("1\ta\n2\tb\n")
+    expect becomes_true(1s, () => producer.stdout() == "1\n2\n")
+
+    perform("forget bus door")
+    producer.type_text("2\tc\n")
+    producer.close_input()
+    expect producer.wait_for_exit(1s) == 0 and producer.stdout() == "1\n2\n3\n"
+    expect output_of("stored bus door") == "2\n"
   })
 }
 
@@ -469,6 +498,23 @@ test "each change names a file that it can't delete, and still does its job" wit
   })
 }
 
+test "so do a numbered append, even of repeats alone, and a forget" with scenarios {
+  with_three_segments(() => {
+    block_name(98)
+    for (arguments, input, stdout) in [
+      (append_door, "1\tgg\n", "7\n"),
+      (append_door, "1\tgg\n", "repeat\n"),
+      ("forget bus door", "", ""),
+    ] {
+      write_file(segment_file(99), "half a rec")
+      expect run_command(arguments, input) == CommandResult { stdout, stderr: undeleted_line(98) }
+      expect segment_files() == [1, 3, 5, 7, 98]
+    }
+
+    expect output_of("stored bus door") == ""
+  })
+}
+
 test "an open pipe names each such file once, and keeps trying to delete it" with scenarios {
   with_three_segments(() => {
     block_name(98)
@@ -516,6 +562,19 @@ test "a leftover that can't be written either stops only an append that needs it
 
     remove_file("{segment_file(9)}/stuck")
     expect output_of("append bus", "ii\n") == "9\n"
+  })
+}
+
+test "a batch that needs such a name stores none of its numbers" with scenarios {
+  with_three_segments(() => {
+    block_name(9)
+    lines = "1\tgg\n2\thh\n3\tii\n"
+    expect run_command(append_door, lines)
+      == CommandResult { exit_code: 4, stderr: undeleted_line(9) + reason_line(9, "it's a folder") }
+    expect output_of("stored bus door") == ""
+
+    remove_file("{segment_file(9)}/stuck")
+    expect output_of(append_door, lines) == "7\n8\n9\n"
   })
 }
 

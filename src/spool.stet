@@ -76,6 +76,11 @@ pub fn Spool.acknowledge(self, name: Name, spans: [Span], edit undeleted: Undele
   @change(edit undeleted, (edit manifest) => manifest.acknowledge(name, spans))
 }
 
+// Returns once the source would stay forgotten after a power cut.
+pub fn Spool.forget(self, source: Name, edit undeleted: Undeleted) {
+  @change(edit undeleted, (edit manifest) => manifest.forget(source))
+}
+
 // Every change to an existing spool goes through here.
 fn Spool.change<T, E>(self, edit undeleted: Undeleted, apply: fn(edit Manifest) -> T fails E) -> T {
   // A sweep goes by the manifest that's on the disk, and never by one that's yet to be saved.
