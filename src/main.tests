@@ -1080,8 +1080,56 @@ test "one uploader's gaps don't stop another from draining a full disk" with sce
   })
 }
 
+test "a full disk still answers repeats and refused lines, and forgets a source" with scenarios {
+  with_backlog(() => {
+    perform(append_door, "1\tf\n")
+    reserve = each(262_144, 20_000, 0)
+    write_file("bus/spool.reserve", List.filled(reserve, u8(0)))
+    set_free_bytes(0)
+    expect output_of(append_door, "1\tf\n") == "repeat\n"
+    expect run_command(append_door, "1\tf\nx\n")
+      == CommandResult { exit_code: 1, stdout: "repeat\nrefused\n", stderr: refused_line(2) }
+
+    failed = run_command(append_door, "2\tg\n2\tg\n")
+    expect failed.exit_code == 4 and failed.stdout == ""
+    expect output_of("stored bus door") == "1\n"
+
+    for command in ["ack bus depot 2", "forget bus door", "forget bus door"] {
+      set_free_bytes(0)
+      expect run_command(command).exit_code == if reserve > 0 { 0 } else { 4 }
+    }
+
+    expect output_of("stored bus door") == if reserve > 0 { "" } else { "1\n" }
+  })
+}
+
+// Empty records whose numbers are large and each leave a gap, so they take the most room.
+fn gapped_lines(first: Int, count: Int) -> Text {
+  List.filled_by(count, i => "{900_000_000_000_000 + 2 * (first + i)}\t\n").join("")
+}
+
+test "a new source or its gaps leave room for the next ack, even one that adds gaps"
+    with scenarios {
+  set_time_limit(120s)
+  (name, lines) = each(("d".repeat(150_000), Text("1\t\n")), (Text("door"), gapped_lines(0, 9000)))
+  free = each(0..=20) * 20_000
+  scenarios.run(main, autostart: false, () => {
+    perform("init bus")
+    perform("add bus city")
+    perform("append bus", "\n".repeat(2000))
+    set_free_bytes(free)
+    appended = run_command("append bus --source {name}", lines)
+    if free == 400_000 { expect appended.exit_code == 0 }
+
+    set_free_bytes(0)
+    perform("ack bus city {even_ids(1, 1000)}")
+    set_free_bytes(0)
+    perform("forget bus {name}")
+  })
+}
+
 // The ways to make the manifest larger, and by how much.
-type Growth = gaps(Amount) | uploader(Amount) | records(Amount)
+type Growth = gaps(Amount) | uploader(Amount) | records(Amount) | source(Amount) | numbers(Amount)
 type Amount = Int where 1 <= it <= 12
 type Growths = List<Growth> where it.size <= 6
 type Room = Int where 1 <= it <= 30
@@ -1114,6 +1162,14 @@ test "whatever a nearly full disk has accepted, it drains in order" (
         }
         :records(amount) => {
           last_id += run_command("append bus", "\n".repeat(amount * 500)).stdout.count("\n")
+        }
+        :source(amount) => {
+          name = "{index}".repeat(amount * amount * 1000)
+          last_id += run_command("append bus --source {name}", "1\t\n").stdout.count("\n")
+        }
+        :numbers(amount) => {
+          last_id += run_command(append_door, gapped_lines(last_id, amount * 700)).stdout
+            .count("\n")
         }
       }
     }

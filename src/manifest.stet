@@ -90,7 +90,7 @@ pub fn Manifest.open_segment(self) -> Segment? {
   if segment.ids.last == @last_id { segment } else { none }
 }
 
-// Counts what makes a manifest large: its segments, its uploaders and their gaps.
+// Counts what makes a manifest large, apart from sources: its segments, uploaders and their gaps.
 pub fn Manifest.entry_count(self) -> Int {
   var count = @segments.size + @uploaders.size
   for _, acknowledged in @uploaders { count += acknowledged.gap_count() }

@@ -105,7 +105,7 @@ fn Spool.change<T, E>(self, edit undeleted: Undeleted, apply: fn(edit Manifest) 
   entries = manifest.entry_count()
   outcome = apply(edit manifest)
   manifest.release_delivered()
-  if manifest.entry_count() > entries { @reserve_for_growth(manifest) }
+  if manifest.entry_count() > entries { @reserve_for_growth(manifest, spare_bytes) }
 
   held = @reserve_size()
   {
@@ -155,11 +155,12 @@ fn reserve_for(manifest: Manifest) -> Int {
 }
 
 // On a full disk, a larger manifest takes its extra room from the reserve. This fails unless what's
-// left would still hold the next one, so that the spool can always drain in order.
-fn Spool.reserve_for_growth(self, manifest: Manifest) {
+// left would still hold the next one and `spare` bytes, so that the spool can always drain in
+// order.
+fn Spool.reserve_for_growth(self, manifest: Manifest, spare: Int) {
   size = bytes.encode(manifest).size
   growth = size - (io.stat(@manifest_path())?.size else 0)
-  needed = growth + size + spare_bytes
+  needed = growth + size + spare
   if @reserve_size() < needed { @keep_reserve(needed) }
 }
 
@@ -314,6 +315,11 @@ pub fn Spool.append_numbered(
     @keep_reserve(reserve_for(manifest))
     _ = @write_records(edit manifest, sifted.fresh.map(record => record.payload))
     manifest.add_numbers(source, sifted.fresh.map(record => record.span()))
+
+    // No ack frees the room that numbers take, so they get none of the reserve's spare step.
+    // Counting gaps wouldn't do, since a batch can trade gaps in small numbers for as many in large
+    // ones.
+    @reserve_for_growth(manifest, reserve_step)
     sifted.answers
   }) catch NothingNew(unchanged) {
     unchanged.answers
