@@ -637,10 +637,12 @@ test "an unreadable manifest stops a read at once" with scenarios {
 
 // Crashes and races
 
-// Segments 1-2 and 3-4 are full, and 5 has room. Only depot is still waiting for 1 and 4.
+// Segments 1-2 and 3-4 are full, and 5 has room. Only depot is still waiting for 1 and 4. Record 5
+// was door's number 1.
 fn with_backlog(scene: fn()) {
   with_spool(() => {
-    perform("append bus", "a\nb\nc\nd\ne\n")
+    perform("append bus", "a\nb\nc\nd\n")
+    perform(append_door, "1\te\n")
     perform("ack bus city 1-4")
     perform("ack bus depot 2-3")
     scene()
@@ -655,6 +657,8 @@ table Change | arguments: Str      | input: Str {
   ack_ahead  | "ack bus depot 5"   | ""
   release    | "ack bus depot 1 4" | ""
   join       | "add bus tram"      | ""
+  resend     | append_door         | "1\te\n3\tf\n2\tg\n3\tf\n"
+  forget     | "forget bus door"   | ""
 }
 
 test "whatever fails, a change is made completely or not at all" with scenarios {
@@ -669,8 +673,9 @@ test "whatever fails, a change is made completely or not at all" with scenarios 
 // A failed read makes an append start a new segment, so this leaves out the layout in `status`.
 test "on a failing disk too, an append's records are stored all or none" with scenarios {
   set_time_limit(120s)
-  change = each(Change.extend, Change.roll_over)
-  with_backlog(() => check_all_or_nothing(change.arguments, input: change.input, reads: views[1..]))
+  change = each(Change.extend, Change.roll_over, Change.resend)
+  reads = views[1..] + ["stored bus door"]
+  with_backlog(() => check_all_or_nothing(change.arguments, input: change.input, reads: reads))
 }
 
 test "whatever fails, init can be run again" with scenarios {
@@ -783,6 +788,54 @@ test "a retry that fails too loses nothing that was confirmed" with scenarios {
     expect stored is "e" | "ex" | "exy" | "ef" | "efx" | "efxy" | "efg" | "efgx" | "efgxy"
     for index, id in first.stdout.lines() { expect lines.has("{id}\t{["f", "g"][index]}") }
     for index, id in second.stdout.lines() { expect lines.has("{id}\t{["x", "y"][index]}") }
+  })
+}
+
+test "whatever fails in a send and in its resend, each number is stored once" with scenarios {
+  set_time_limit(120s)
+  with_backlog(() => {
+    lines = "3\tf\n2\tg\n"
+    first = simulate(() => run_command(append_door, lines))
+    second = simulate(() => run_command(append_door, lines))
+
+    // An id or a repeat confirms the record, with no read to sync it afterward.
+    power_loss()
+    kept = ["5\te\n", "5\te\n6\tf\n", "5\te\n6\tf\n7\tg\n"].find(output_of("read bus city"))
+    expect kept is some(count)
+      and count >= max(first.stdout.count("\n"), second.stdout.count("\n"))
+      and output_of("stored bus door") == ["1\n", "1\n3\n", "1-3\n"][count]
+      and output_of(append_door, lines) == ["6\n7\n", "repeat\n7\n", "repeat\nrepeat\n"][count]
+    expect output_of("read bus city") == "5\te\n6\tf\n7\tg\n"
+  })
+}
+
+test "a number that's listed or called a repeat after a crash survives a power cut" with scenarios {
+  set_time_limit(120s)
+  (arguments, input, sign) = each(
+    ("stored bus door", "", "1-2"),
+    ("status bus", "", "2 stored"),
+    (append_door, "2\tf\n", "repeat"),
+  )
+
+  with_backlog(() => {
+    _ = simulate(() => run_command(append_door, "2\tf\n"))
+    is_confirmed = output_of(arguments, input).contains(sign)
+    power_loss()
+    if is_confirmed { expect output_of("read bus city") == "5\te\n6\tf\n" }
+  })
+}
+
+test "of appends that send the same numbers at once, just one gets each id" with scenarios {
+  set_time_limit(120s)
+  with_spool(() => {
+    outputs =
+      simulate(only: [], () => tasks.map_index(3, _ => output_of(append_door, "7\ta\n4\tb\n")))
+    for index in 0..2 {
+      answers = outputs.map(output => Text(output.lines()[index]))
+      expect answers.sorted() == ["{index + 1}", "repeat", "repeat"]
+    }
+
+    expect output_of("read bus city") == "1\ta\n2\tb\n"
   })
 }
 
