@@ -1255,7 +1255,18 @@ test "a start-up script can repeat init and add on a full disk" with scenarios {
 type Uploader = city | depot | tram
 type SmallId = Int where 1 <= it <= 9
 type BatchSize = Int where 1 <= it <= 3
-type Step = append(BatchSize) | add(Uploader) | ack(Uploader, SmallId, SmallId) | power_cut
+type Source = door | fare | city
+type SentNumber = Int where 0 <= it <= 5  // 0 is refused.
+type SentNumbers = List<SentNumber> where 1 <= it.size <= 4
+
+type Step =
+  | append(BatchSize)
+  | add(Uploader)
+  | ack(Uploader, SmallId, SmallId)
+  | send(Source, SentNumbers)
+  | forget(Source)
+  | power_cut
+
 type Steps = List<Step> where it.size <= 25
 
 // Each segment is a list of its ids, and each uploader has a list of the ids that it's waiting for.
@@ -1263,6 +1274,7 @@ type Model {
   last_id: Int = 0,
   segments: List<List<Int>> = [],
   waiting: Map<Text, List<Int>> = Map(),
+  numbers: List<(Source, Int)> = [],  // These are in the order that they were stored.
 }
 
 fn Model.append(edit self, bad: [Int]) {
@@ -1275,6 +1287,44 @@ fn Model.append(edit self, bad: [Int]) {
   }
 
   for _, edit ids in @waiting { ids.push(@last_id) }
+}
+
+fn Model.answers(self, source: Source, sent: SentNumbers) -> List<Text> {
+  var answers = List<Text>(), id = @last_id
+  for index, number in sent {
+    if number == 0 {
+      answers.push("refused")
+    } else if @numbers.has((source, number)) or sent[..index].has(number) {
+      answers.push("repeat")
+    } else {
+      id += 1
+      answers.push("{id}")
+    }
+  }
+
+  answers
+}
+
+fn Model.runs(self, source: Source) -> List<Text> {
+  var runs = List<Text>()
+  for first in 1..=5 {
+    if not @numbers.has((source, first)) or @numbers.has((source, first - 1)) { continue }
+    var last = first
+    while @numbers.has((source, last + 1)) { last += 1 }
+    runs.push(if last == first { "{first}" } else { "{first}-{last}" })
+  }
+
+  runs
+}
+
+fn Model.source_lines(self) -> List<Text> {
+  var lines = List<Text>()
+  for (source, _) in @numbers {
+    count = @numbers.count(pair => pair.0 == source)
+    lines.push_unique("source {source.name}: {count} stored: {@runs(source).join(" ")}")
+  }
+
+  lines
 }
 
 // Returns the exit code. The segment files that are named for an id in `bad` can't be used at all.
@@ -1293,6 +1343,22 @@ fn Model.take_step(edit self, step: Step, bad: [Int]) -> Int {
       ids.retain(id => id < min(a, b) or id > max(a, b))
       @segments.retain(segment => segment.any(id => @waiting.any((_, wanted) => wanted.has(id))))
     }
+    :send(source, sent) => {
+      var fresh = List<(Source, Int)>()
+      for index, answer in @answers(source, sent) {
+        if answer.to_int() is not none { fresh.push((source, sent[index])) }
+      }
+
+      var next = copy self
+      for _ in fresh {
+        if next.take_step(:append(1), bad) == 4 { return 4 }
+      }
+
+      next.numbers.append(fresh)
+      self = next
+      if sent.has(0) { return 1 }
+    }
+    :forget(source) => @numbers.retain(pair => pair.0 != source)
     :power_cut => {}
   }
 
@@ -1303,13 +1369,26 @@ fn Model.files(self) -> List<Int> { @segments.map(ids => ids[0]) }
 
 fn letter(id: Int) -> Text { "{Char(u8('a' + id % 26))}" }
 
-fn take_real_step(step: Step, last_id: Int) -> CommandResult {
+fn take_real_step(step: Step, model: Model) -> CommandResult {
+  last_id = model.last_id
   match step {
     :append(count) => {
       run_command("append bus", List.filled_by(count, i => "{letter(last_id + 1 + i)}\n").join(""))
     }
     :add(uploader) => run_command("add bus {uploader.name}")
     :ack(uploader, a, b) => run_command("ack bus {uploader.name} {min(a, b)}-{max(a, b)}")
+    :send(source, sent) => {
+      answers = model.answers(source, sent)
+      var input = ""
+      for index, number in sent {
+        input.add("{number}\t{answers[index].to_int().map(letter) else "X"}\n")
+      }
+
+      ended = run_command("append bus --source {source.name}", input)
+      expect ended.stdout == if ended.exit_code == 4 { "" } else { "{answers.join("\n")}\n" }
+      ended
+    }
+    :forget(source) => run_command("forget bus {source.name}")
     :power_cut => {
       power_loss()
       CommandResult {}
@@ -1322,7 +1401,7 @@ fn take_real_step(step: Step, last_id: Int) -> CommandResult {
 fn check_step(edit model: Model, step: Step, bad: [Int] = []) {
   files_before = segment_files()
   set_bad_files(bad)
-  ended = take_real_step(step, model.last_id)
+  ended = take_real_step(step, model)
   set_bad_files([])
   expect ended.exit_code == model.take_step(step, bad)
 
@@ -1331,6 +1410,13 @@ fn check_step(edit model: Model, step: Step, bad: [Int] = []) {
     cursor = (ids.first() else model.last_id + 1) - 1
     expect report.contains("uploader {name}: cursor {cursor}, {ids.size} waiting")
     expect output_of("read bus {name}") == ids.map(id => "{id}\t{letter(id)}\n").join("")
+  }
+
+  source_lines = report.lines().filter(line => line.starts_with("source ")).map(line => Text(line))
+  expect source_lines == model.source_lines()
+  if step is :send(source, _) | :forget(source) {
+    expect output_of("stored bus {source.name}")
+      == model.runs(source).map(span => "{span}\n").join("")
   }
 
   // A power cut may bring back a finished segment's file until the next change.
