@@ -119,22 +119,18 @@ fn append_input(spool: Spool, source: Name?, edit warnings: Warnings) {
 
   _ = spool.load()  // A wrong folder is reported before the first line comes.
 
-  var input = io.stdin(), unfinished = 0, line_count = 0, first_refused_line: Int? = none
+  var input = io.stdin(), unfinished = 0, wait = batch_wait
+  var line_count = 0, first_refused_line: Int? = none
   while input.fill(unfinished + 1) > unfinished {
-    gather(edit input)
+    gather(edit input, wait)
     if input.buffered()[unfinished..].find_last('\n') is some(offset) {
       end = unfinished + offset
       lines = input.buffered()[..end].split('\n').list()
       if source is some(name) {
-        answers = spool.append_numbered(
-          name,
-          lines.map(line => numbered.parse(line)),
-          edit warnings.undeleted,
-        )
-        print_answers(answers)
-        if first_refused_line is none and answers.find(:refused) is some(index) {
-          first_refused_line = line_count + index + 1
-        }
+        started = Clock.monotonic()
+        refused = answer_batch(spool, name, lines, edit warnings.undeleted)
+        first_refused_line = first_refused_line else refused.map(index => line_count + index + 1)
+        wait = wait_after(end, Clock.monotonic() - started)
       } else {
         confirm(spool.append(lines, edit warnings.undeleted))
       }
@@ -158,12 +154,22 @@ const batch_bytes = 4_194_304
 const batch_wait = 5ms
 
 // Each batch costs a few syncs and a new manifest, so wait a moment for more input to share them.
-fn gather(edit input: io.Reader) {
-  _ = tasks.limit_waits(batch_wait, () => input.fill(batch_bytes)) catch io.Error(failure) {
+fn gather(edit input: io.Reader, wait: Duration) {
+  _ = tasks.limit_waits(wait, () => input.fill(batch_bytes)) catch io.Error(failure) {
     // Time ran out during a read, or between two. Neither loses any input.
     if failure.reason is :busy | :canceled { return }
     fail failure
   }
+}
+
+const busy_batch_bytes = 4096
+const longest_batch_wait = 250ms
+
+// A source's gaps make every save slower, and a busy producer would pay for one each time that it
+// filled its pipe. So after a large batch, the next one gathers for about as long as that one took.
+fn wait_after(size: Int, elapsed: Duration) -> Duration {
+  if size < busy_batch_bytes { return batch_wait }
+  max(batch_wait, min(elapsed, longest_batch_wait))
 }
 
 fn confirm(stored: Span) {
@@ -175,6 +181,13 @@ fn confirm(stored: Span) {
   var text = ""
   for id in stored.first..=stored.last { text.add("{id}\n") }
   io.write_stdout(text)
+}
+
+// Stores and answers a source's lines, and returns the position of the first that was refused.
+fn answer_batch(spool: Spool, source: Name, lines: [[u8]], edit undeleted: Undeleted) -> Int? {
+  answers = spool.append_numbered(source, lines.map(line => numbered.parse(line)), edit undeleted)
+  print_answers(answers)
+  answers.find(:refused)
 }
 
 fn print_answers(answers: [Answer]) {

@@ -405,6 +405,24 @@ test "an open pipe gets each answer as its line ends, and counts lines throughou
   })
 }
 
+test "a large batch that was held up for long doesn't hold up the next answer" with scenarios {
+  with_spool(() => {
+    producer = start_command(append_door)
+    main_host().run_function(() => {
+      _lock = io.lock("bus/")
+      producer.type_text("1\t{"x".repeat(5000)}\n")
+      wait(1m)
+      expect producer.stdout() == ""
+    })
+
+    expect becomes_true(1s, () => producer.stdout() == "1\n")
+    producer.type_text("2\ta\n")
+    expect becomes_true(1s, () => producer.stdout() == "1\n2\n")
+    producer.close_input()
+    expect producer.wait_for_exit(1s) == 0
+  })
+}
+
 test "forgetting a source changes nothing else, and is safe to repeat" with scenarios {
   with_backlog(() => {
     for name in ["city", "fare", "axle"] { perform("append bus --source {name}", "1\tx\n") }
