@@ -30,6 +30,7 @@ pub fn lay_out(edit manifest: Manifest, payloads: [[u8]], is_open: Bool) -> List
 
   claim manifest.last_id == old manifest.last_id + payloads.size
   claim identical(manifest.uploaders, old manifest.uploaders)
+  claim identical(manifest.sources, old manifest.sources)
   claim every id in old manifest.last_id + 1..=manifest.last_id {
     manifest.holds(id) and manifest.is_new_to_all(id)
   }
@@ -44,6 +45,7 @@ pub fn lay_out(edit manifest: Manifest, payloads: [[u8]], is_open: Bool) -> List
     invariant manifest.last_id == old manifest.last_id + index
     invariant every piece in pieces { (old manifest).is_unused(piece.place) }
     invariant identical(manifest.uploaders, old manifest.uploaders)
+    invariant identical(manifest.sources, old manifest.sources)
     invariant every id in old manifest.last_id + 1..=manifest.last_id { manifest.holds(id) }
     invariant manifest.segments.size >= old manifest.segments.size
     invariant every at, segment in old manifest.segments { manifest.segments[at].contains(segment) }

@@ -32,6 +32,10 @@ claim never uses Spool.write except [Spool.append, Spool.append_numbered]
 claim never uses Manifest.append except [Spool.append, Spool.append_numbered]
 claim never uses Manifest.acknowledge except [Spool.acknowledge]
 
+// Only a numbered append uses a number up, and only a forget frees one.
+claim never uses Manifest.add_numbers except [Spool.append_numbered]
+claim never uses Manifest.forget except [Spool.forget]
+
 // What's saved was worked out under one hold of the lock, so it can't undo another command's work.
 claim before Spool.save(_, _, _) inside Spool.create, Spool.change {
   Spool.lock.calls.size == 1 and Spool.load called
@@ -185,6 +189,8 @@ fn confirm(stored: Span) {
 
 // Stores and answers a source's lines, and returns the position of the first that was refused.
 fn answer_batch(spool: Spool, source: Name, lines: [[u8]], edit undeleted: Undeleted) -> Int? {
+  claim before print_answers(answers) { last Spool.append_numbered returned answers }
+
   answers = spool.append_numbered(source, lines.map(line => numbered.parse(line)), edit undeleted)
   print_answers(answers)
   answers.find(:refused)

@@ -11,7 +11,7 @@ import io
 import ./batch { Piece, lay_out }
 import ./ids { Id, IdSet, Span, is_among }
 import ./manifest { Manifest, Name, Refusal, Segment, SegmentLimit }
-import ./numbered { Answer, Numbered, sift }
+import ./numbered { Answer, Numbered, gives_ids, is_sent, sift }
 import ./records
 
 pub type Problem = no_spool | damaged_manifest | lost_manifest | other_limit(SegmentLimit)
@@ -52,6 +52,10 @@ pub fn Spool.add_uploader(self, name: Name, edit undeleted: Undeleted) {
         or every id in 1..=loaded.last_id { saved.uploaders[name].has(id) == not loaded.holds(id) })
   }
 
+  claim before Spool.save(manifest: saved) {
+    last Spool.load returned loaded and identical(saved.sources, loaded.sources)
+  }
+
   @change(edit undeleted, (edit manifest) => manifest.add_uploader(name))
 }
 
@@ -71,6 +75,7 @@ pub fn Spool.acknowledge(self, name: Name, spans: [Span], edit undeleted: Undele
         other == name or saved.uploaders.get(other) == loaded.uploaders.get(other)
       })
       and saved.last_id == loaded.last_id
+      and identical(saved.sources, loaded.sources)
   }
 
   @change(edit undeleted, (edit manifest) => manifest.acknowledge(name, spans))
@@ -78,6 +83,17 @@ pub fn Spool.acknowledge(self, name: Name, spans: [Span], edit undeleted: Undele
 
 // Returns once the source would stay forgotten after a power cut.
 pub fn Spool.forget(self, source: Name, edit undeleted: Undeleted) {
+  claim if succeeds { Spool.save returned _ }
+
+  // What it saves is what it loaded, without just this source.
+  claim before Spool.save(manifest: saved) {
+    last Spool.load returned loaded
+      and not saved.sources.has(source)
+      and saved.has_other_sources_of(loaded, source)
+      and identical(saved.uploaders, loaded.uploaders)
+      and saved.last_id == loaded.last_id
+  }
+
   @change(edit undeleted, (edit manifest) => manifest.forget(source))
 }
 
@@ -270,6 +286,7 @@ pub fn Spool.append(self, payloads: [[u8]], edit undeleted: Undeleted) -> Span {
     last Spool.load returned loaded
       and saved.last_id == loaded.last_id + payloads.size
       and identical(saved.uploaders, loaded.uploaders)
+      and identical(saved.sources, loaded.sources)
       and every id in loaded.last_id + 1..=saved.last_id {
         saved.holds(id) and saved.is_new_to_all(id)
       }
@@ -307,6 +324,57 @@ pub fn Spool.append_numbered(
   lines: [Numbered?],
   edit undeleted: Undeleted,
 ) -> List<Answer> {
+  // Each line is answered by what the source had stored, and by the lines before it.
+  claim if succeeds {
+    last Spool.load returned loaded
+      and result.size == lines.size
+      and every at, answer in result { answer.suits(lines, at, loaded.numbers_of(source)) }
+  }
+
+  // The ids are those of the fresh records, and are given only after a save.
+  claim if succeeds {
+    last Spool.load returned loaded
+      and last sift returned sifted
+      and gives_ids(result, lines, sifted.fresh, loaded.last_id)
+      and (sifted.fresh.is_empty() or Spool.save returned _)
+  }
+
+  // What it saves adds just these lines' numbers, for just this source.
+  claim before Spool.save(manifest: saved) {
+    last Spool.load returned loaded
+      and saved.has_other_sources_of(loaded, source)
+      and every number: Int {
+        saved.has_number(source, number)
+          == (loaded.has_number(source, number) or is_sent(lines, lines.size, number))
+      }
+  }
+
+  // That same manifest lists just the fresh records under new ids, which every uploader waits for.
+  claim before Spool.save(manifest: saved) {
+    last Spool.load returned loaded
+      and last sift returned sifted
+      and saved.last_id == loaded.last_id + sifted.fresh.size
+      and identical(saved.uploaders, loaded.uploaders)
+      and every id in loaded.last_id + 1..=saved.last_id {
+        saved.holds(id) and saved.is_new_to_all(id)
+      }
+  }
+
+  // By then, each has been written under its id, in the segment that lists it.
+  claim before Spool.save(manifest: saved) {
+    last sift returned sifted and every index, record in sifted.fresh {
+      is_written(saved, saved.last_id - sifted.fresh.size + 1 + index, record.payload)
+    }
+  }
+
+  // It never writes over a confirmed record, or cuts one off.
+  claim before Spool.write(_, piece) {
+    last Spool.load returned loaded and loaded.is_unused(piece.place)
+  }
+
+  // Once it has found that nothing is new, it can't fail, as it would if it needed room.
+  claim if last sift returned sifted and sifted.fresh.is_empty() { succeeds }
+
   // The records and their numbers are saved in one manifest, so no crash can part them.
   @change(edit undeleted, (edit manifest) => {
     sifted = sift(lines, manifest.numbers_of(source), manifest.last_id)
