@@ -31,6 +31,7 @@ None.
   together may be stored in separate batches, but none is stored without those before it.
 - With `--source`, a batch that fails gets no answers, even for its repeats and refused lines. The
   `append` stops there, with that failure's message and exit code alone.
+- After a numbered batch of 4 KiB or more, the next may wait up to 250 ms for more lines to join it.
 - Lines count from 1 over the whole input, and an empty one is refused. If one was refused and the
   last has no line feed, standard error says both.
 - Ids count from 1, and a stored record's id is never used again.

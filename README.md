@@ -30,9 +30,12 @@ Build it with `stet build`, and copy tmp/main to somewhere on your PATH as `spoo
 | `init DIR [--segment-bytes N]` | Makes a spool. Segments hold 1 MiB unless you choose another size, up to 64 MiB. |
 | `add DIR UPLOADER` | Adds an uploader, which waits for every record that the spool still holds. |
 | `append DIR` | Stores each line of standard input as a record. Printing its id confirms it. The pipe may stay open all day. |
+| `append DIR --source NAME` | The same for a device that numbers its records, but stores each number only once. See below. |
 | `read DIR UPLOADER [--limit N] [--after ID]` | Prints the records that it hasn't acknowledged, oldest first, each as its id, a tab and the record. |
 | `ack DIR UPLOADER IDS...` | Acknowledges ids or ranges, all or none. Exiting with 0 confirms them. |
-| `status DIR` | Shows each uploader's cursor and what it's waiting for, and who is keeping each segment. |
+| `status DIR` | Shows each uploader's cursor and what it's waiting for, each source's numbers, and who is keeping each segment. |
+| `stored DIR SOURCE` | Prints the runs of numbers that the source has stored, lowest first, so that it can resend only the rest. |
+| `forget DIR SOURCE` | Removes the source and frees its numbers, but leaves its records. Exiting with 0 confirms it. |
 
 Commands may run at the same time. An uploader should read, deliver and then acknowledge. If it
 crashes in between, it gets those records again, with the same ids.
@@ -40,18 +43,43 @@ crashes in between, it gets those records again, with the same ids.
 The exit code is 1 for a refusal, 2 for a wrong command line, 3 for damaged data, and 4 if a file or
 a stream failed, as on a full disk. NOTES.md has the finer rules.
 
-The spool carries on past a bad segment file. If a finished one can't be deleted, `add`, `append`
-and `ack` name it on standard error and still do their job. If one can't be read, `read` prints the
-other records, names the rest as `unreadable records: 3-4`, and exits with 4. Those stay waiting and
-may be readable later, so an uploader should acknowledge just the ids that it got.
+The spool carries on past a bad segment file. If a finished one can't be deleted, `add`, `append`,
+`ack` and `forget` name it on standard error and still do their job. If one can't be read, `read`
+prints the other records, names the rest as `unreadable records: 3-4`, and exits with 4. Those stay
+waiting and may be readable later, so an uploader should acknowledge just the ids that it got.
+
+## Devices that resend
+
+With `--source`, each line is the device's own number, from 1 to 999999999999999, a tab and the
+record. Numbers may come in any order, and only the record is stored.
+
+    $ printf '1\tin 3\n5\tout 2\n1\tin 3\n' | spool append bus --source door
+    4
+    5
+    repeat
+    $ spool stored bus door
+    1
+    5
+
+Each line is answered with its new id, with `repeat` if the source has stored that number before, or
+with `refused` if it has no tab or a bad number. `repeat` confirms the first copy as firmly as an id
+does, even if that has since been deleted or damaged. After a refused line the rest are still
+handled, and at the end `append` names the first one and exits with 1.
+
+- **A device whose counter starts over needs `forget` or a new name.** Contents aren't compared, so
+  otherwise its new records are taken for repeats, and aren't stored.
+- **Each gap takes room, so timestamps make poor numbers.** It's up to 16 bytes in the manifest, and
+  as much in the reserve, until the gap is filled or the source is forgotten. Every command loads
+  the manifest, so very many gaps slow them all.
 
 ## The files
 
 - `00000000000000001.seg` is a segment, named for its first record. Each record is a line with a
   checksum and its id.
 - `spool.manifest` lists the segments, how much of each is confirmed, and each uploader's
-  acknowledgments as runs of ids. The run that starts at 1 is its cursor. Every change takes effect
-  by replacing this file atomically, after the records have been synced.
+  acknowledgments as runs of ids. The run that starts at 1 is its cursor. It has each source's
+  numbers as runs too. Every change takes effect by replacing this file atomically, after the
+  records have been synced.
 - `spool.reserve` holds some room, usually 256 KiB, so that acknowledgments can still be saved, and
   free space, when the disk is full.
 
@@ -59,7 +87,7 @@ It needs a file system whose syncs and renames survive a power cut, such as ext4
 reserve is a file of zeros, so it holds no room on one that compresses.
 
 The engine is src/spool.stet, with its reads in src/reading.stet. Its decisions are made in
-src/manifest.stet and src/batch.stet.
+src/manifest.stet, src/batch.stet and src/numbered.stet.
 
 ## Limits
 
@@ -70,10 +98,12 @@ src/manifest.stet and src/batch.stet.
   an error. Copy the whole folder to a sound disk and read it there.
 - The reserve can be lost. On a full disk, another program may take the part that an `ack` is using,
   during the `ack` or after a crash in it. The spool can lose about 15 such parts before someone has
-  to free space by hand. With more than about 20,000 gaps, one may be too many. A partition of the
-  spool's own avoids this.
+  to free space by hand. With more than about 20,000 gaps, or 8,000 in a source's largest numbers,
+  one may be too many. A partition of the spool's own avoids this.
 - If the next segment needs the name of a file that can be neither deleted nor written, each
   `append` that needs it exits with 4, until the file is mended or moved away.
+- A spool from before sources opens as it is. But once this program has changed it, the older
+  program calls its manifest damaged, even if it has no sources.
 
 ## What's proved, and what isn't
 
@@ -101,6 +131,16 @@ src/manifest.stet and src/batch.stet.
 - The step that deletes segments tries each unlisted one that it finds, and fails only if it can't
   list the folder.
 
+**Proved,** of each batch of numbered lines, and of what's saved for sources:
+- A line's answer is `refused` exactly if it has no tab or a bad number, and `repeat` exactly if its
+  number is in the manifest that was loaded or in an earlier line. The others get the next ids, in
+  order, and no two of them have the same number.
+- The manifest that lists those records is the one that adds their numbers. It adds no other number,
+  and changes no other source.
+- Once a batch is found to have nothing new, the engine can't fail to answer it.
+- A `forget` succeeds only after a durable save of a manifest without that source, and with the same
+  other sources, acknowledgments and last id. `add`, `ack` and a plain `append` change no source.
+
 **Proved,** of the records that a read passes on to be printed, by its function `deliver`:
 - It hands out only records that the uploader is waiting for, each once and in order, within
   `--after` and `--limit`. Each is a whole line in its own segment's confirmed bytes, with that id
@@ -121,13 +161,15 @@ consistency each time that it's loaded.
 **Only tested:**
 - That those steps add up to surviving a crash, and that what one command wrote is what a later one
   reads. A simulated machine tries kills, power cuts, torn writes and disk errors during each kind
-  of change, mostly one at a time, and a script kills the real program. No real power was cut.
+  of change, mostly one at a time, and scripts kill the real program. No real power was cut.
+- That a number is still stored just once across crashes, resends and appends that run at once.
+- That a spool from before sources opens.
 - Passing the command line to the engine, splitting the input into records, naming the files, and
-  printing what `read` and `status` found. They're compared with a simple model, and run on a
-  million records.
+  printing a source's answers and what `read`, `status` and `stored` found, with sources oldest
+  first. They're compared with a simple model, and run on a million records.
 - That valid commands succeed, and that a released segment's file does get deleted.
 - Commands that run at once, including `init`, and what happens around damaged files.
 - That a change still does its job beside a file that can't be deleted, and names it once. Drawn
   sets of bad files are compared with the model, for changes and for reads.
 - Draining a full disk, which is simulated: with many gaps, after a crash or a disk error, and while
-  something keeps filling it.
+  something keeps filling it. So is the room that sources leave for the next `ack` or `forget`.
