@@ -190,6 +190,11 @@ fn confirm(stored: Span) {
 // Stores and answers a source's lines, and returns the position of the first that was refused.
 fn answer_batch(spool: Spool, source: Name, lines: [[u8]], edit undeleted: Undeleted) -> Int? {
   claim before print_answers(answers) { last Spool.append_numbered returned answers }
+  claim before Spool.append_numbered(_, name, parsed, _) {
+    name == source
+      and parsed.size == lines.size
+      and every at, line in lines { parsed[at] == numbered.parse(line) }
+  }
 
   answers = spool.append_numbered(source, lines.map(line => numbered.parse(line)), edit undeleted)
   print_answers(answers)
