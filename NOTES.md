@@ -1,7 +1,11 @@
 # Notes
 
 ## Open questions
-None.
+- What should `rename` do if NEW is already another uploader? The ticket doesn't say. Replacing or
+  merging that one would lose its acknowledgments or records that it's waiting for, against rules 1,
+  3, 4 and 6. So the rename changes nothing, names NEW on standard error and exits with 1. This
+  means that it can't mend a bus where both names have been added already. That would take a way to
+  retire an uploader.
 
 ## Rules that must always hold
 1. A segment is deleted only when every uploader has acknowledged every record in it.
@@ -21,6 +25,10 @@ None.
     crashes or runs at the same time.
 11. A number is never answered with `repeat`, or listed as stored, unless its record was stored and
     would have survived a power cut.
+12. A renamed uploader waits for just the records that it was waiting for before. In the rules
+    above, it's still the same uploader.
+13. After a crash in a rename, the uploader is there under exactly one of its two names, and under
+    the new one if the rename was confirmed.
 
 ## Other rules
 - A record is any bytes but a line feed, and may be empty. A carriage return is part of the record.
@@ -37,10 +45,10 @@ None.
 - Ids count from 1, and a stored record's id is never used again.
 - A record that's larger than the segment size gets a segment of its own.
 - A finished segment is deleted at once, even if it isn't full or an older one is still kept. If a
-  crash leaves its file behind, the next `add`, `append`, `ack` or `forget` deletes it.
-- If a finished or leftover segment's file can't be deleted, `add`, `append`, `ack` and `forget`
-  still do their job, delete the others, and exit as they otherwise would. Each later change tries
-  it again, as does each batch of an `append`, even one that stores nothing.
+  crash leaves its file behind, the next `add`, `rename`, `append`, `ack` or `forget` deletes it.
+- If a finished or leftover segment's file can't be deleted, `add`, `rename`, `append`, `ack` and
+  `forget` still do their job, delete the others, and exit as they otherwise would. Each later
+  change tries it again, as does each batch of an `append`, even one that stores nothing.
 - A command names each file that it failed to delete once, on standard error, with the disk's
   reason. It does so even if it's then refused, or its next try works.
 - A new segment that needs such a file's name writes over it. If it can't, that `append` exits with
@@ -50,6 +58,8 @@ None.
   acknowledges them in its name.
 - An uploader's or a source's name is one word, and capitals matter.
 - `init`, `add` and `ack` are safe to repeat. `init` refuses to change a spool's segment size.
+- Repeating a `rename` that has taken effect exits with 1, since OLD is then unknown.
+- Renaming an uploader to its own name saves nothing, so it works on a full disk with no reserve.
 - An `ack` that names a record which doesn't exist yet is refused whole. It doesn't have to follow a
   `read`.
 - `read` passes over damaged or missing records, prints the rest, names the damaged ones and exits
@@ -70,5 +80,6 @@ None.
 - A change that adds gaps, an uploader or segments fails as on a full disk if it would leave too
   little room for the next `ack`. An `ack` that adds no gap isn't held back, so an uploader that
   gets this failure should go back to its oldest records.
-- A batch with a new number fails as on a full disk unless it would leave the reserve with room for
-  the new manifest and 128 KiB more, so the next `ack` can even add gaps.
+- A batch with a new number, or a `rename` to a name of more bytes, fails as on a full disk unless
+  it would leave the reserve with room for the new manifest and 128 KiB more, so the next `ack` can
+  even add gaps. A `rename` to a name that's no longer uses the reserve as an `ack` does.
