@@ -54,6 +54,7 @@ claim before Spool.save(manifest: saved) inside Spool.create, Spool.change {
 type Command =
   | init(dir: cli.File, InitOptions)  // make a spool
   | add(dir: cli.File, uploader: Name)  // add an uploader, which starts at the oldest record held
+  | rename(dir: cli.File, old: Name, new: Name)  // rename an uploader, which keeps its progress
   | append(dir: cli.File, AppendOptions)  // store each line of standard input, and print its id
   | read(dir: cli.File, uploader: Name, ReadOptions)  // print what it hasn't acknowledged
   | ack(dir: cli.File, uploader: Name, ids: Spans)  // acknowledge records, as in 3 7-12
@@ -100,6 +101,8 @@ fn run(command: Command, edit warnings: Warnings) {
   match command {
     :init(dir, options) => Spool(dir.path()).create(options.segment_bytes)
     :add(dir, uploader) => Spool(dir.path()).add_uploader(uploader, edit warnings.undeleted)
+    :rename(dir, old_name, new_name) =>
+      Spool(dir.path()).rename_uploader(old_name, new_name, edit warnings.undeleted)
     :append(dir, options) => append_input(Spool(dir.path()), options.source, edit warnings)
     :read(dir, uploader, options) => print_waiting(Spool(dir.path()), uploader, options)
     :ack(dir, uploader, ids) =>
@@ -255,6 +258,7 @@ fn main() -> u8 {
       Problem(:lost_manifest) => stop(:damaged, "that folder has segments but no manifest")
       Problem(:damaged_manifest) => stop(:damaged, "the manifest is damaged")
       Refusal(:unknown_uploader(name)) => stop(:refused, "there's no uploader named {name}")
+      Refusal(:name_taken(name)) => stop(:refused, "there's already an uploader named {name}")
       Refusal(:unknown_record(id)) => stop(:refused, "there's no record {id} yet")
       PassedOver(passed_over) => report_passed_over(passed_over)
       BadInput(bad) => report_bad_input(bad)

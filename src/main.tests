@@ -449,6 +449,106 @@ test "forgetting frees the numbers of an append that's already running" with sce
   })
 }
 
+// Renaming
+
+test "a renamed uploader keeps its progress and its place, and a source keeps its name"
+    with scenarios {
+  scenarios.run(main, autostart: false, () => {
+    perform("init bus --segment-bytes 30")
+    perform("add bus fares")
+    perform("add bus city")
+    expect output_of("append bus --source fares", "1\taa\n2\tbb\n3\tcc\n") == "1\n2\n3\n"
+    perform("ack bus fares 1 3")
+    expect output_of("rename bus fares revenue") == ""
+    expect run_command("rename bus fares audit") == refusal(1, "there's no uploader named fares")
+    expect output_of("read bus revenue") == "2\tbb\n"
+    expect output_of("status bus") == """
+      3 records appended
+      uploader revenue: cursor 1, 1 waiting: 2
+      uploader city: cursor 0, 3 waiting: 1-3
+      source fares: 3 stored: 1-3
+      segment 1-2: 28 bytes, kept for revenue city
+      segment 3: 14 bytes, kept for city
+
+      """
+  })
+}
+
+test "a new name may be a source's, or differ from an uploader's only in capitals" with scenarios {
+  with_backlog(() => {
+    name = each("door", "Depot", "City", "dépôt")
+    before = output_of("status bus")
+    perform("rename bus depot {name}")
+    expect output_of("status bus") == before.replace("depot", name)
+  })
+}
+
+test "the old name is unknown until it's added, and is then a new uploader" with scenarios {
+  with_backlog(() => {
+    perform("rename bus depot yard")
+    for command in ["read bus depot", "ack bus depot 1"] {
+      expect run_command(command) == refusal(1, "there's no uploader named depot")
+    }
+
+    perform("ack bus yard 1")
+    expect segment_files() == [3, 5]
+    perform("add bus depot")
+    expect output_of("read bus depot") == "3\tc\n4\td\n5\te\n"
+    expect output_of("read bus yard") == "4\td\n5\te\n"
+  })
+}
+
+test "a rename from an unknown name, to a taken one or to the same one changes nothing"
+    with scenarios {
+  with_backlog(() => {
+    if each(false, true) {
+      remove_file("bus/spool.reserve")
+      set_free_bytes(0)
+    }
+
+    before = read_file_bytes("bus/spool.manifest")
+    for name in ["yard", "city", "door"] {
+      expect run_command("rename bus door {name}") == refusal(1, "there's no uploader named door")
+    }
+
+    expect run_command("rename bus city depot")
+      == refusal(1, "there's already an uploader named depot")
+    expect output_of("rename bus city city") == ""
+    expect read_file_bytes("bus/spool.manifest") == before and segment_files() == [1, 3, 5]
+  })
+}
+
+test "a rename needs a spool, and two names of one word" with scenarios {
+  with_spool(() => {
+    expect run_command("rename tram city town") == refusal(1, "there's no spool in that folder")
+    for name in ["", "''", "'two words'", "two words", "'bell\u{7}'"] {
+      for names in ["city {name}", "{name} town", "{name} {name}"] {
+        expect run_command("rename bus {names}").exit_code == 2
+      }
+    }
+  })
+}
+
+test "a read that has begun carries on through a rename" with scenarios {
+  with_backlog(() => {
+    remove_file(segment_file(3))  // This makes it load the manifest a second time.
+    whole = CommandResult { ..refusal(3, "damaged records: 4"), stdout: "1\ta\n5\te\n" }
+    operation = each(1..=30)
+    (reading, renamed) = sim.pause_at_file_operation(
+      operation,
+      1m,
+      () => run_command("read bus depot"),
+      _ => perform("rename bus depot yard"),
+    )
+
+    if operation == 30 { expect renamed is none }  // So no operation was left out.
+
+    // Its first operation loads the manifest.
+    expect reading
+      == if operation == 1 { refusal(1, "there's no uploader named depot") } else { whole }
+  })
+}
+
 // A worn card
 
 // The one uploader is waiting for segments 1-2, 3-4 and 5-6.
@@ -516,13 +616,15 @@ test "each change names a file that it can't delete, and still does its job" wit
   })
 }
 
-test "so do a numbered append, even of repeats alone, and a forget" with scenarios {
+test "so do a numbered append, even of repeats alone, a forget and a rename" with scenarios {
   with_three_segments(() => {
     block_name(98)
     for (arguments, input, stdout) in [
       (append_door, "1\tgg\n", "7\n"),
       (append_door, "1\tgg\n", "repeat\n"),
       ("forget bus door", "", ""),
+      ("rename bus city town", "", ""),
+      ("rename bus town town", "", ""),
     ] {
       write_file(segment_file(99), "half a rec")
       expect run_command(arguments, input) == CommandResult { stdout, stderr: undeleted_line(98) }

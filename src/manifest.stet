@@ -82,7 +82,7 @@ pub fn Manifest.new(segment_limit: SegmentLimit) -> Manifest {
   Manifest { segment_limit }
 }
 
-pub type Refusal = unknown_uploader(Text) | unknown_record(Id)
+pub type Refusal = unknown_uploader(Text) | name_taken(Text) | unknown_record(Id)
 
 // Returns the segment that ends with the latest record, unless that has been deleted.
 pub fn Manifest.open_segment(self) -> Segment? {
@@ -173,6 +173,19 @@ pub fn Manifest.add_uploader(edit self, name: Name) {
   }
 
   @uploaders[name] = deleted
+}
+
+// Gives an uploader a name that no other has. It keeps its acknowledgments and its place.
+pub fn Manifest.rename_uploader(edit self, old_name: Name, new_name: Name) {
+  if not @uploaders.has(old_name) { fail Refusal.unknown_uploader(old_name) }
+  if new_name != old_name and @uploaders.has(new_name) { fail Refusal.name_taken(new_name) }
+
+  var renamed = Map<Name, IdSet>()
+  for name, acknowledged in @uploaders {
+    renamed[if name == old_name { new_name } else { name }] = acknowledged
+  }
+
+  @uploaders = renamed
 }
 
 // Records that the uploader has delivered these records. If any doesn't exist yet, none counts.

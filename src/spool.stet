@@ -59,6 +59,17 @@ pub fn Spool.add_uploader(self, name: Name, edit undeleted: Undeleted) {
   @change(edit undeleted, (edit manifest) => manifest.add_uploader(name))
 }
 
+// Returns once the new name would survive a power cut.
+pub fn Spool.rename_uploader(self, old_name: Name, new_name: Name, edit undeleted: Undeleted) {
+  @change(edit undeleted, (edit manifest) => {
+    manifest.rename_uploader(old_name, new_name)
+    if new_name == old_name { fail SameName {} }
+  }) catch SameName(_) {}
+}
+
+// This ends a rename that has nothing to save, so that a full disk can't fail it.
+type SameName {}
+
 // Returns once the acknowledgments would survive a power cut.
 pub fn Spool.acknowledge(self, name: Name, spans: [Span], edit undeleted: Undeleted) {
   claim if succeeds { Spool.save returned _ }

@@ -46,3 +46,4 @@ expect_text err 'no spool'
 
 expect_exit 0 "$PROGRAM" --help
 expect_text out usage
+expect_text out 'rename DIR OLD NEW'
