@@ -1301,8 +1301,49 @@ test "a new source or its gaps leave room for the next ack, even one that adds g
   })
 }
 
+test "a longer name leaves room for the next ack, even one that adds gaps" with scenarios {
+  set_time_limit(120s)
+  size = each(5, 60_000, 122_000, 150_000, 300_000)
+  free = each(0, 100_000, 200_000, 1_000_000)
+  scenarios.run(main, autostart: false, () => {
+    perform("init bus")
+    perform("add bus city")
+    perform("append bus", "\n".repeat(2000))
+    set_free_bytes(free)
+    longer = "c".repeat(size)
+    exit_code = run_command("rename bus city {longer}").exit_code
+    expect exit_code is 0 | 4
+    if size <= 60_000 or free == 1_000_000 { expect exit_code == 0 }
+
+    set_free_bytes(0)
+    perform("ack bus {if exit_code == 0 { longer } else { "city" }} {even_ids(1, 1000)}")
+  })
+}
+
+test "a full disk with little reserve refuses just a name of more bytes" with scenarios {
+  with_backlog(() => {
+    (name, exit_code) = each(("c", 0), ("town", 0), ("towns", 4), ("cité", 4))
+    before = output_of("status bus")
+    write_file("bus/spool.reserve", List.filled(2000, u8(0)))
+    set_free_bytes(0)
+    expect run_command("rename bus city {name}").exit_code == exit_code
+    expect output_of("status bus")
+      == if exit_code == 0 { before.replace("city", name) } else { before }
+
+    set_free_bytes(0)
+    perform("ack bus depot 1")
+  })
+}
+
 // The ways to make the manifest larger, and by how much.
-type Growth = gaps(Amount) | uploader(Amount) | records(Amount) | source(Amount) | numbers(Amount)
+type Growth =
+  | gaps(Amount)
+  | uploader(Amount)
+  | name(Amount)
+  | records(Amount)
+  | source(Amount)
+  | numbers(Amount)
+
 type Amount = Int where 1 <= it <= 12
 type Growths = List<Growth> where it.size <= 6
 type Room = Int where 1 <= it <= 30
@@ -1325,13 +1366,17 @@ test "whatever a nearly full disk has accepted, it drains in order" (
     for index, growth in growths {
       match growth {
         :gaps(amount) => {
-          if run_command("ack bus city {even_ids(next, amount * 100)}").exit_code == 0 {
+          if run_command("ack bus {names[0]} {even_ids(next, amount * 100)}").exit_code == 0 {
             next += amount * 100
           }
         }
         :uploader(amount) => {
           name = "{index}".repeat(amount * amount * 1000)
           if run_command("add bus {name}").exit_code == 0 { names.push(name) }
+        }
+        :name(amount) => {
+          name = "{index}".repeat(amount * amount * 1000)
+          if run_command("rename bus {names[0]} {name}").exit_code == 0 { names[0] = name }
         }
         :records(amount) => {
           last_id += run_command("append bus", "\n".repeat(amount * 500)).stdout.count("\n")

@@ -64,6 +64,9 @@ pub fn Spool.rename_uploader(self, old_name: Name, new_name: Name, edit undelete
   @change(edit undeleted, (edit manifest) => {
     manifest.rename_uploader(old_name, new_name)
     if new_name == old_name { fail SameName {} }
+
+    // No ack frees the room that a name takes, so it gets none of the reserve's spare step.
+    if new_name.size > old_name.size { @reserve_for_growth(manifest, reserve_step) }
   }) catch SameName(_) {}
 }
 
