@@ -771,14 +771,15 @@ fn with_backlog(scene: fn()) {
 
 const views: List<Text> = ["status bus", "read bus city", "read bus depot"]
 
-table Change | arguments: Str      | input: Str {
-  extend     | "append bus"        | "f\n"
-  roll_over  | "append bus"        | "f\ng\nh\ni\n"
-  ack_ahead  | "ack bus depot 5"   | ""
-  release    | "ack bus depot 1 4" | ""
-  join       | "add bus tram"      | ""
-  resend     | append_door         | "1\te\n3\tf\n2\tg\n3\tf\n"
-  forget     | "forget bus door"   | ""
+table Change | arguments: Str            | input: Str {
+  extend     | "append bus"              | "f\n"
+  roll_over  | "append bus"              | "f\ng\nh\ni\n"
+  ack_ahead  | "ack bus depot 5"         | ""
+  release    | "ack bus depot 1 4"       | ""
+  join       | "add bus tram"            | ""
+  resend     | append_door               | "1\te\n3\tf\n2\tg\n3\tf\n"
+  forget     | "forget bus door"         | ""
+  rename     | "rename bus city council" | ""
 }
 
 test "whatever fails, a change is made completely or not at all" with scenarios {
@@ -968,6 +969,40 @@ test "a crash in an acknowledgment loses no record, and no earlier acknowledgmen
     expect waiting == "1\ta\n5\te\n"
       or (waiting == "1\ta\n4\td\n5\te\n" and acknowledged.exit_code != 0)
   })
+}
+
+test "after a crash in a rename, the uploader has one name, and the new one if it was confirmed"
+    with scenarios {
+  set_time_limit(120s)
+  with_backlog(() => {
+    before = output_of("status bus")
+    if each(false, true) { set_free_bytes(0) }
+    renamed = simulate(() => run_command("rename bus depot garage"))
+    power_loss()
+    name = if renamed.exit_code != 0 and output_of("status bus") == before {
+      "depot"
+    } else {
+      "garage"
+    }
+
+    expect output_of("status bus") == before.replace("depot", name)
+    expect output_of("read bus {name}") == "1\ta\n4\td\n5\te\n"
+  })
+}
+
+test "a rename takes turns with another change that uses either name" with scenarios {
+  set_time_limit(120s)
+  other = each(
+    "ack bus depot 1",
+    "ack bus yard 1",
+    "add bus depot",
+    "add bus yard",
+    "rename bus depot garage",
+    "rename bus city yard",
+  )
+
+  (first, second) = each(("rename bus depot yard", other), (other, "rename bus depot yard"))
+  with_backlog(() => check_concurrent(first, second, reads: ["status bus"]))
 }
 
 test "a segment that's deleted during a read isn't reported as damaged" with scenarios {
