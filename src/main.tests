@@ -1462,6 +1462,7 @@ type SentNumbers = List<SentNumber> where 1 <= it.size <= 4
 type Step =
   | append(BatchSize)
   | add(Uploader)
+  | rename(Uploader, Uploader)
   | ack(Uploader, SmallId, SmallId)
   | send(Source, SentNumbers)
   | forget(Source)
@@ -1537,6 +1538,14 @@ fn Model.take_step(edit self, step: Step, bad: [Int]) -> Int {
       self = next
     }
     :add(uploader) => _ = @waiting.get_or_insert(uploader.name, @segments.flat_map(ids => copy ids))
+    :rename(from, to) => {
+      place = @waiting.position(from.name) else return 1
+      if from == to { return 0 }
+      if @waiting.has(to.name) { return 1 }
+      var rows = (copy @waiting).into_list()
+      rows[place].0 = to.name
+      @waiting = Map.of_pairs(rows)
+    }
     :ack(uploader, a, b) => {
       edit ids = @waiting.get(uploader.name) else return 1
       if max(a, b) > @last_id { return 1 }
@@ -1576,6 +1585,7 @@ fn take_real_step(step: Step, model: Model) -> CommandResult {
       run_command("append bus", List.filled_by(count, i => "{letter(last_id + 1 + i)}\n").join(""))
     }
     :add(uploader) => run_command("add bus {uploader.name}")
+    :rename(from, to) => run_command("rename bus {from.name} {to.name}")
     :ack(uploader, a, b) => run_command("ack bus {uploader.name} {min(a, b)}-{max(a, b)}")
     :send(source, sent) => {
       answers = model.answers(source, sent)
@@ -1606,6 +1616,8 @@ fn check_step(edit model: Model, step: Step, bad: [Int] = []) {
   expect ended.exit_code == model.take_step(step, bad)
 
   report = output_of("status bus")
+  listed = report.lines().filter_map(line => Text((try line.strip_prefix("uploader ")).cut(':').0))
+  expect listed == model.waiting.keys()
   for name, ids in model.waiting {
     cursor = (ids.first() else model.last_id + 1) - 1
     expect report.contains("uploader {name}: cursor {cursor}, {ids.size} waiting")

@@ -20,6 +20,13 @@ grep -q '^uploader city: cursor 0, 500000 waiting: 1 3 5 ' status
 "$PROGRAM" read bus city > odd
 awk 'NR % 2' waiting | cmp - odd
 
+# A rename keeps every one of those gaps.
+"$PROGRAM" rename bus city council
+"$PROGRAM" read bus council > renamed
+cmp odd renamed
+"$PROGRAM" rename bus council city
+"$PROGRAM" status bus | cmp - status
+
 # Every waiting id of an unreadable segment is named, however long that line gets.
 first=bus/00000000000000001.seg
 mv "$first" aside
