@@ -36,6 +36,9 @@ claim never uses Manifest.acknowledge except [Spool.acknowledge]
 claim never uses Manifest.add_numbers except [Spool.append_numbered]
 claim never uses Manifest.forget except [Spool.forget]
 
+// Only a rename changes an uploader's name.
+claim never uses Manifest.rename_uploader except [Spool.rename_uploader]
+
 // What's saved was worked out under one hold of the lock, so it can't undo another command's work.
 claim before Spool.save(_, _, _) inside Spool.create, Spool.change {
   Spool.lock.calls.size == 1 and Spool.load called
@@ -46,7 +49,11 @@ claim before Spool.lock(_) inside Spool.create, Spool.change { not Spool.load ca
 // No command saves a manifest that loses anything. An empty one is saved only in a folder that has
 // neither a manifest nor segments.
 claim before Spool.save(manifest: saved) inside Spool.create, Spool.change {
-  (last Spool.load returned loaded and saved.preserves(loaded))
+  (last Spool.load returned loaded
+      and saved.preserves_records(loaded)
+      and (saved.preserves_uploaders(loaded)
+        or (last Manifest.rename_uploader(_, old_name, new_name) returned _
+          and saved.renames(loaded, old_name, new_name))))
     or (Spool.load failed Problem.no_spool and last Spool.segments_on_disk returned [])
 }
 

@@ -28,8 +28,8 @@ pub type Manifest {
   claim every segment in @segments { segment.ids.last <= @last_id }
   // Nobody has acknowledged a record that doesn't exist yet.
   claim every _, acknowledged in @uploaders { acknowledged.highest() <= @last_id }
-  // No change drops an uploader or takes back an acknowledgment.
-  claim every method {
+  // No change drops an uploader or takes back an acknowledgment. A rename claims that for itself.
+  claim every method except [rename_uploader] {
     every name, acknowledged in (old self).uploaders {
       @uploaders.has(name) and every id: Int {
         if acknowledged.has(id) { @uploaders[name].has(id) }
@@ -57,19 +57,28 @@ spec fn Manifest.holds_all_that_waits(self) -> Bool {
   }
 }
 
-// Whether replacing `earlier` with this manifest loses nothing: no id is free to be used again, no
-// acknowledgment is taken back, and each record is still listed unless everyone has finished with
-// its whole segment.
-pub spec fn Manifest.preserves(self, earlier: Manifest) -> Bool {
-  @last_id >= earlier.last_id
-    and (every name, acknowledged in earlier.uploaders {
-      @uploaders.has(name) and every id: Int {
-        if acknowledged.has(id) { @uploaders[name].has(id) }
-      }
-    })
-    and every segment in earlier.segments {
-      is_delivered(@uploaders, segment.ids) or any kept in @segments { kept.contains(segment) }
+// Whether replacing `earlier` with this manifest loses no record: no id is free to be used again,
+// and each record is still listed unless everyone has finished with its whole segment.
+pub spec fn Manifest.preserves_records(self, earlier: Manifest) -> Bool {
+  @last_id >= earlier.last_id and every segment in earlier.segments {
+    is_delivered(@uploaders, segment.ids) or any kept in @segments { kept.contains(segment) }
+  }
+}
+
+// Whether each of `earlier`'s uploaders still has its name and all of its acknowledgments.
+pub spec fn Manifest.preserves_uploaders(self, earlier: Manifest) -> Bool {
+  every name, acknowledged in earlier.uploaders {
+    @uploaders.has(name) and every id: Int {
+      if acknowledged.has(id) { @uploaders[name].has(id) }
     }
+  }
+}
+
+// Whether the uploaders are just `earlier`'s, in the same order and with the same acknowledgments,
+// but for this one change of name.
+pub spec fn Manifest.renames(self, earlier: Manifest, old_name: Name, new_name: Name) -> Bool {
+  names = earlier.uploaders.keys().map(name => if name == old_name { new_name } else { name })
+  @uploaders.keys() == names and @uploaders.values() == earlier.uploaders.values()
 }
 
 pub spec fn Segment.contains(self, earlier: Segment) -> Bool {
@@ -177,6 +186,13 @@ pub fn Manifest.add_uploader(edit self, name: Name) {
 
 // Gives an uploader a name that no other has. It keeps its acknowledgments and its place.
 pub fn Manifest.rename_uploader(edit self, old_name: Name, new_name: Name) {
+  claim succeeds
+    == ((old @uploaders).has(old_name)
+      and (new_name == old_name or not (old @uploaders).has(new_name)))
+  claim if fails { identical(self, old self) }
+  claim if succeeds { @renames(old self, old_name, new_name) }
+  claim identical(self, Manifest { ..old self, uploaders: @uploaders })
+
   if not @uploaders.has(old_name) { fail Refusal.unknown_uploader(old_name) }
   if new_name != old_name and @uploaders.has(new_name) { fail Refusal.name_taken(new_name) }
 

@@ -61,6 +61,27 @@ pub fn Spool.add_uploader(self, name: Name, edit undeleted: Undeleted) {
 
 // Returns once the new name would survive a power cut.
 pub fn Spool.rename_uploader(self, old_name: Name, new_name: Name, edit undeleted: Undeleted) {
+  claim if succeeds { new_name == old_name or Spool.save returned _ }
+  claim if new_name == old_name { Spool.save never called }
+
+  // What it saves is what it loaded, with just this name changed.
+  claim before Spool.save(manifest: saved) {
+    last Spool.load returned loaded
+      and saved.renames(loaded, old_name, new_name)
+      and saved.last_id == loaded.last_id
+      and identical(saved.sources, loaded.sources)
+  }
+
+  // It never saves both names, or neither, and nobody gains or loses an acknowledgment.
+  claim before Spool.save(manifest: saved) {
+    last Spool.load returned loaded
+      and saved.uploaders.has(new_name)
+      and not saved.uploaders.has(old_name)
+      and every name, acknowledged in loaded.uploaders {
+        saved.uploaders.get(if name == old_name { new_name } else { name }) == acknowledged
+      }
+  }
+
   @change(edit undeleted, (edit manifest) => {
     manifest.rename_uploader(old_name, new_name)
     if new_name == old_name { fail SameName {} }
