@@ -29,6 +29,7 @@ Build it with `stet build`, and copy tmp/main to somewhere on your PATH as `spoo
 |-|-|
 | `init DIR [--segment-bytes N]` | Makes a spool. Segments hold 1 MiB unless you choose another size, up to 64 MiB. |
 | `add DIR UPLOADER` | Adds an uploader, which waits for every record that the spool still holds. |
+| `rename DIR OLD NEW` | Renames an uploader, which keeps its cursor, its acknowledgments and its place in `status`. Exiting with 0 confirms it. See below. |
 | `append DIR` | Stores each line of standard input as a record. Printing its id confirms it. The pipe may stay open all day. |
 | `append DIR --source NAME` | The same for a device that numbers its records, but stores each number only once. See below. |
 | `read DIR UPLOADER [--limit N] [--after ID]` | Prints the records that it hasn't acknowledged, oldest first, each as its id, a tab and the record. |
@@ -43,10 +44,28 @@ crashes in between, it gets those records again, with the same ids.
 The exit code is 1 for a refusal, 2 for a wrong command line, 3 for damaged data, and 4 if a file or
 a stream failed, as on a full disk. NOTES.md has the finer rules.
 
-The spool carries on past a bad segment file. If a finished one can't be deleted, `add`, `append`,
-`ack` and `forget` name it on standard error and still do their job. If one can't be read, `read`
-prints the other records, names the rest as `unreadable records: 3-4`, and exits with 4. Those stay
-waiting and may be readable later, so an uploader should acknowledge just the ids that it got.
+The spool carries on past a bad segment file. If a finished one can't be deleted, `add`, `rename`,
+`append`, `ack` and `forget` name it on standard error and still do their job. If one can't be read,
+`read` prints the other records, names the rest as `unreadable records: 3-4`, and exits with 4.
+Those stay waiting and may be readable later, so an uploader should acknowledge just the ids that it
+got.
+
+## Renaming an uploader
+
+    $ spool rename bus depot garage
+    $ spool read bus garage
+    2	52.521,13.407 28
+
+OLD is then unknown to `read` and `ack`, though a `read` that had begun carries on to its end.
+Acknowledge its records under NEW. Records, segments and sources stay as they are. Renaming an
+uploader to its own name changes nothing.
+
+- It exits with 1 and changes nothing if there's no uploader named OLD, or if **NEW is already
+  another uploader.** So rename first, and don't `add` the new name.
+- **Take OLD out of any start-up script that adds it.** Adding it again makes a new uploader, which
+  keeps every segment until it's acknowledged in that name.
+- After a crash, `status` shows which of the two names the uploader has.
+- On a full disk, it exits with 4 if a longer name would take the room that's kept for an `ack`.
 
 ## Devices that resend
 
@@ -115,6 +134,8 @@ src/manifest.stet, src/batch.stet and src/numbered.stet.
   an uploader was added count as acknowledged for it.
 - An acknowledgment adds just the ids that it names, for just that uploader, and a refused one adds
   none. No operation takes one back. A new record gets the next id, which nobody has acknowledged.
+- A rename is refused exactly when OLD is unknown or NEW is another uploader, and then changes
+  nothing. Otherwise it changes just that name.
 
 **Proved,** of what's saved:
 - No command saves a manifest that takes back an acknowledgment, frees an id for reuse, or drops or
@@ -123,6 +144,9 @@ src/manifest.stet, src/batch.stet and src/numbered.stet.
 - Only `ack` acknowledges a record that the spool holds, and only `append` lists a new one.
 - An `ack` succeeds only after a durable save of a manifest with just its ids added, and an `add`
   only after one that has the uploader.
+- A `rename` to another name succeeds only after a durable save. What it saves has NEW in OLD's
+  place and no OLD, with the same other uploaders, acknowledgments, sources and last id. A `rename`
+  to the same name saves no manifest, and no other command changes a name.
 - An `append` prints ids only after a durable save of a manifest that lists those records under
   them. Before that save, each record has been written and synced, as a line that reads back, in the
   segment that lists it. No write or cut starts inside a segment's confirmed bytes.
@@ -164,6 +188,7 @@ consistency each time that it's loaded.
   of change, mostly one at a time, and scripts kill the real program. No real power was cut.
 - That a number is still stored just once across crashes, resends and appends that run at once.
 - That a spool from before sources opens.
+- That a `read` carries on through a `rename`, and that a `rename` releases no segment.
 - Passing the command line to the engine, splitting the input into records, naming the files, and
   printing a source's answers and what `read`, `status` and `stored` found, with sources oldest
   first. They're compared with a simple model, and run on a million records.
@@ -172,4 +197,5 @@ consistency each time that it's loaded.
 - That a change still does its job beside a file that can't be deleted, and names it once. Drawn
   sets of bad files are compared with the model, for changes and for reads.
 - Draining a full disk, which is simulated: with many gaps, after a crash or a disk error, and while
-  something keeps filling it. So is the room that sources leave for the next `ack` or `forget`.
+  something keeps filling it. So is the room that sources leave for the next `ack` or `forget`,
+  and that a longer name leaves for the next `ack`.
