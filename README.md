@@ -126,10 +126,13 @@ src/manifest.stet, src/batch.stet and src/numbered.stet.
 
 ## What's proved, and what isn't
 
+Each proof is about the engine's part in one command, up to its calls to the disk. None says what
+the disk holds after a crash, that the lock keeps other programs out, that a full disk has room for
+an `ack`, or which code the command exits with.
+
 **Proved,** of the manifest:
-- A segment is released exactly when there's at least one uploader, and each has acknowledged every
-  record in it. None of the manifest's operations leaves an uploader waiting for a record that it no
-  longer lists.
+- A segment counts as finished exactly when there's at least one uploader, and each has acknowledged
+  every record in it. No operation leaves an uploader waiting for a record that's no longer listed.
 - Every id up to a cursor is acknowledged, and the next one isn't. Records that were deleted before
   an uploader was added count as acknowledged for it.
 - An acknowledgment adds just the ids that it names, for just that uploader, and a refused one adds
@@ -138,9 +141,9 @@ src/manifest.stet, src/batch.stet and src/numbered.stet.
   nothing. Otherwise it changes just that name.
 
 **Proved,** of what's saved:
-- No command saves a manifest that takes back an acknowledgment, frees an id for reuse, or drops or
-  shortens a segment that someone is waiting for, against the one that it loaded after taking the
-  lock. `init` saves one only if it found no manifest and no segments.
+- A change loads the manifest after taking the lock. What it then saves never takes back an
+  acknowledgment, frees an id for reuse, or drops or shortens a segment that someone is waiting for.
+  `init` saves a manifest only if it found none, and no segments.
 - Only `ack` acknowledges a record that the spool holds, and only `append` lists a new one.
 - An `ack` succeeds only after a durable save of a manifest with just its ids added, and an `add`
   only after one that has the uploader.
@@ -150,34 +153,35 @@ src/manifest.stet, src/batch.stet and src/numbered.stet.
 - An `append` prints ids only after a durable save of a manifest that lists those records under
   them. Before that save, each record has been written and synced, as a line that reads back, in the
   segment that lists it. No write or cut starts inside a segment's confirmed bytes.
-- The bytes that a save wrote load as the same manifest.
+- The bytes that a save wrote load as the same manifest. That its uploaders and sources come back in
+  the same order is only tested.
 - A segment is deleted only if the manifest that was just loaded or saved doesn't list it.
 - The step that deletes segments tries each unlisted one that it finds, and fails only if it can't
   list the folder.
 
 **Proved,** of each batch of numbered lines, and of what's saved for sources:
-- A line's answer is `refused` exactly if it has no tab or a bad number, and `repeat` exactly if its
-  number is in the manifest that was loaded or in an earlier line. The others get the next ids, in
-  order, and no two of them have the same number.
+- A line's answer is `refused` exactly if it has no tab or a bad number, and `repeat` exactly if the
+  manifest lists its number for that source, or an earlier line has it. The others get the next ids,
+  in order, and no two of them have the same number.
 - The manifest that lists those records is the one that adds their numbers. It adds no other number,
   and changes no other source.
 - Once a batch is found to have nothing new, the engine can't fail to answer it.
 - A `forget` succeeds only after a durable save of a manifest without that source, and with the same
   other sources, acknowledgments and last id. `add`, `ack` and a plain `append` change no source.
 
-**Proved,** of the records that a read passes on to be printed, by its function `deliver`:
+**Proved,** of the records that a `read` hands out to be printed:
 - It hands out only records that the uploader is waiting for, each once and in order, within
   `--after` and `--limit`. Each is a whole line in its own segment's confirmed bytes, with that id
   and a correct checksum.
-- If it runs to its end, each of the other waiting records is past the limit, was released during
-  the read, or is reported as either damaged or unreadable. It's called damaged only if its file is
-  missing or has no intact line for it, and unreadable only if opening or reading that file failed.
-- Once it has found the uploader, it fails exactly when passing a record on, or loading the manifest
-  again, has failed. It changes no file.
+- If it runs to its end, each of the other waiting records is past the limit, is in a segment that
+  was finished during the read, or is reported as either damaged or unreadable. It's called damaged
+  only if its file is missing or has no intact line for it, and unreadable only if opening or
+  reading that file failed.
+- Once it has begun on the segments, it stops with an error exactly when it can't hand out a record
+  or load the manifest again. It changes no file.
 
-These proofs are each about one command, and stop at the calls that it makes. They don't say what
-the disk holds after a crash, or that the lock keeps other programs out. A correct checksum makes
-damage very unlikely, but not impossible.
+A correct checksum makes damage very unlikely, but not impossible. It doesn't show that the record
+came from this spool, so another spool's segment of the same name can pass.
 
 **Checked at run time:** the checksum of each record that's read, and the manifest's checksum and
 consistency each time that it's loaded.
@@ -188,14 +192,14 @@ consistency each time that it's loaded.
   of change, mostly one at a time, and scripts kill the real program. No real power was cut.
 - That a number is still stored just once across crashes, resends and appends that run at once.
 - That a spool from before sources opens.
-- That a `read` carries on through a `rename`, and that a `rename` releases no segment.
-- Passing the command line to the engine, splitting the input into records, naming the files, and
-  printing a source's answers and what `read`, `status` and `stored` found, with sources oldest
-  first. They're compared with a simple model, and run on a million records.
-- That valid commands succeed, and that a released segment's file does get deleted.
+- That a `read` carries on through a `rename`, and that a `rename` leaves the segments as they are.
+- Passing the command line to the engine, splitting the input into records, naming the files,
+  choosing the exit code, and printing a source's answers and what `read`, `status` and `stored`
+  found. They're compared with a simple model, and run on a million records.
+- That valid commands succeed, and that a finished segment does leave the manifest and the disk.
 - Commands that run at once, including `init`, and what happens around damaged files.
 - That a change still does its job beside a file that can't be deleted, and names it once. Drawn
   sets of bad files are compared with the model, for changes and for reads.
 - Draining a full disk, which is simulated: with many gaps, after a crash or a disk error, and while
   something keeps filling it. So is the room that sources leave for the next `ack` or `forget`,
-  and that a longer name leaves for the next `ack`.
+  and that a longer name leaves for the next `ack`. REVIEWS.md has a case that doesn't drain.
