@@ -70,3 +70,93 @@ refuses syncs can't be read, and a name that can be neither deleted nor written 
 - A million plain records beside a source with a million gaps took 12 s, against 0.6 s without.
 
 No real power was cut, and no real disk was filled.
+
+## 2027-01-06, a second review, of cbec7b1
+The code is the same as above, so bugs 1 and 2 are still open. Here are four more, worst first. None
+destroys a confirmed record or acknowledgment, but the first keeps intact records from an uploader.
+
+### Bug 3: after one bad block, `append` goes on confirming records that `read` can't hand out
+
+    spool init bus; spool add bus city; spool add bus depot
+    seq 1000 | spool append bus
+    spool ack bus city 1-1000
+    # From now on, reading bytes 4096-8191 of the segment gives an I/O error. The rest is sound.
+    echo fresh | spool append bus    # prints 1001, and exits with 0
+    spool read bus city
+
+**Right answer:** `read` prints record 1001. It was confirmed after the fault, it's on a sound part
+of the disk, and city needs nothing from the bad block. NOTES.md lets `read` pass over a whole
+segment, and promises a new one only if the open one's end is bad. But together those bring back
+what the owner's ticket (ea711a9) called a fault: "a file that can't be read holds up every later
+record", here until the segment is full.
+
+**What it did:** it prints no record, says `unreadable records: 1001` and exits with 4, even with
+`--after 1000`. Sixty more appends of 1,000 lines all succeeded with no warning, and `read` then
+said `unreadable records: 1001-56093`. So 55,093 records that came after the fault can't be
+delivered while that block stays bad. Those in the next segment were printed.
+
+### Bug 4: what a failed `append` leaves behind can stop recording, though there's room
+
+    spool init bus; spool add bus city; spool add bus depot
+    seq 3000 | spool append bus
+    # The disk now has 800 KiB free. No other program takes any. The file big has `seq 50000`.
+    spool append bus < big                # rightly exits with 4, and stores nothing
+    spool ack bus city $(seq 2 2 3000)    # exits with 0
+    echo x | spool append bus
+
+**Right answer:** it prints 3001. Since there were 800 KiB free, the spool has stored nothing but
+7 KB of acknowledgments.
+
+**What it did:** it exits with 4, and `"bus/spool.reserve": the disk is full`, on each try, and
+still after `ack bus depot 1-3000` and `ack bus city 1`. `status` gives the segment as 54,786 bytes,
+but its file has 876,544. Recording resumed once city had closed its gaps, or in another run, once I
+had cut the file to the size in `status`.
+
+### Bug 5: with small segments, a `read` takes a minute or more to pass those that are gone
+After `init bus --segment-bytes 4096` and `add bus city`, append 5,184,000 records of 48 bytes.
+That's two months at one a second, in about 83,000 segments. Then do either of these:
+- Start `read bus city`, and run `ack bus city 1-2592000` once it has printed its first line.
+- Delete the oldest 41,000 segment files, as if to free space, and run `read bus city --limit 1`.
+
+**Right answer:** a second or two, since reading every record of that spool takes 1.2 s.
+
+**What it did:** the first took 56 s, with its `ack`, and the second 98 s, nearly all of it
+processor time. With the default segment size and every file deleted, a `read` took 0.02 s.
+
+### Bug 6: a folder given as `bus/.` can be read, but not changed
+
+    spool init bus
+    echo x | spool append bus/.
+
+**Right answer:** it prints 1. `append` takes `.`, `bus/./` and `bus/sub/..`, and `read`, `status`
+and `stored` take `bus/.` too.
+
+**What it did:** it exits with 4, and "the path or the operation is invalid". `init`, `add`,
+`rename`, `ack` and `forget` exit with 4 as well.
+
+### For the owner to decide
+I saw each of these.
+- **Should README.md say to stop the spool before backing it up?** It says only to copy the folder
+  as a whole. I copied the segments, let one numbered record in, and then copied the manifest. In
+  that copy the record is damaged, and resending it gets `repeat`.
+- **Should `init` refuse a drained spool that has lost its manifest?** With only `spool.reserve`
+  left, it makes a new spool with no warning, as a start-up script would. Ids start again at 1, and
+  a source's number that had been stored is stored again.
+- **Should a damaged line feed cost two records?** After one flipped bit in the line feed of record
+  1, `read` calls record 2 damaged, though all of its own bytes are intact.
+- **Should a name be allowed to start with a dash?** `rename bus city -- -h` is accepted. Then
+  `ack bus -h 1` prints the help and exits with 0, which a script would take for a confirmation.
+
+### What else was tried, with no bug found
+- Input in pieces, with pauses near the 5 ms that a batch waits, from a pipe, a non-blocking pipe,
+  two kinds of socket and a raw terminal. Also a file with slow reads, and a named pipe whose writer
+  stops in mid-line just before another opens it.
+- 120 SIGTERMs, SIGINTs and SIGHUPs around an `append` that held half a line.
+- Short reads and writes, draining a disk that's out of inodes or over a user's quota, and standard
+  output on a full device.
+- 10,000 batches through one open pipe, with no growth in memory or open files.
+- A 500 MB record, an `ack` of 120,000 shuffled ids, a list of 120,000 damaged runs, and options
+  that are repeated, empty or missing their value.
+
+All of this was in the built program. The bad block and the full disks were made by failing its
+system calls. No real power was cut, and no real disk was filled or damaged.
