@@ -7,6 +7,7 @@ import server/scenarios {
   read_file, read_file_bytes, remove_file, run_command, start_command, wait, write_file,
 }
 import ./records
+import ./worn_card { Fault, load_card, set_faults }
 
 // Runs a command that has to succeed, and returns its output.
 fn output_of(arguments: Str, input: [u8] = []) -> Text {
@@ -752,6 +753,46 @@ test "an unreadable manifest stops a read at once" with scenarios {
     stopped = refusal(4, `"bus/spool.manifest": the system reported an error`)
     expect simulate(replay: faults, () => run_command("read bus city"))
       == CommandResult { ..stopped, stdout }
+  })
+}
+
+fn main_on_worn_card() -> u8 {
+  with Disk = load_card() { main() }
+}
+
+// Runs a scene on an empty spool that has two uploaders, where `set_faults` can wear the card.
+fn with_worn_card(segment_bytes: Int, scene: fn()) {
+  scenarios.run(main_on_worn_card, autostart: false, () => {
+    set_faults([])
+    perform("init bus --segment-bytes {segment_bytes}")
+    perform("add bus city")
+    perform("add bus depot")
+    scene()
+  })
+}
+
+const io_error = "the system reported an error"
+
+// What `seq count` prints.
+fn numbers_to(count: Int) -> Text { List.filled_by(count, i => "{i + 1}\n").join("") }
+
+// How a read prints these records, if each holds its own id.
+fn printed_numbers(first: Int, last: Int) -> Text {
+  List.filled_by(last - first + 1, i => "{first + i}\t{first + i}\n").join("")
+}
+
+test "a bad block withholds just the records that touch it" with scenarios {
+  with_worn_card(1_048_576, () => {
+    perform("append bus", numbers_to(1000))
+    perform("ack bus city 1-1000")
+    set_faults([(segment_file(1), :block(1))])
+    expect output_of("append bus", "fresh\n") == "1001\n"
+    expect output_of("read bus city") == "1001\tfresh\n"
+    expect run_command("read bus depot") == CommandResult {
+      exit_code: 4,
+      stdout: "{printed_numbers(1, 253)}{printed_numbers(496, 1000)}1001\tfresh\n",
+      stderr: "{reason_line(1, io_error)}spool: unreadable records: 254-495\n",
+    }
   })
 }
 
