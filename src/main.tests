@@ -796,6 +796,77 @@ test "a bad block withholds just the records that touch it" with scenarios {
   })
 }
 
+type Shape =
+  | short
+  | zeros          // It's longer than a block.
+  | ending(Shift)  // Its line ends this far from the end of a block.
+  | forged         // The part of it that's in the next block looks like a whole line.
+
+type Shift = Int where -1 <= it <= 1
+type Block = Int where 0 <= it <= 4
+type Blocks = List<Block> where 1 <= it.size <= 3
+
+// Returns the payload for a record whose line starts at this offset.
+fn Shape.payload(self, id: Int, at: Int) -> Text {
+  start = at + records.encode(id, "").size - 1
+  rest_of_block = (start + 2).round_up(4096) - start
+  match self {
+    :short => letter(id)
+    :zeros => "\u{0}".repeat(8200)
+    :ending(shift) => "x".repeat(rest_of_block + shift - 1)
+    :forged => "x".repeat(rest_of_block) + records.encode(id, "fake").utf8_lossy().trim()
+  }
+}
+
+test "whichever blocks are bad, a read prints each intact record that's clear of them" (
+  shapes: [Shape; 9],
+  blocks: Blocks,
+  spoiled: SmallId?,
+  acknowledged: FewIds,
+  after: SmallId?,
+  limit: SmallId?,
+) with scenarios {
+  with_worn_card(1_048_576, () => {
+    var payloads = List<Text>(), ends: List<Int> = [0]
+    for index, shape in shapes {
+      payloads.push(shape.payload(index + 1, ends[index]))
+      ends.push(ends[index] + records.encode(index + 1, payloads[index]).size)
+    }
+
+    perform("append bus", "{payloads.join("\n")}\n")
+    for id in acknowledged { perform("ack bus city {id}") }
+    if spoiled is some(id) {
+      var contents = read_file_bytes(segment_file(1)) else panic("the append made this segment")
+      contents[ends[id - 1]] = '?'
+      write_file(segment_file(1), contents)
+    }
+
+    var printed = "", withheld = List<Int>()
+    for id in (after else 0) + 1..=9 {
+      if printed.count("\n") == limit { break }
+      if acknowledged.any(done => done == id) { continue }
+      first_block = max(ends[id - 1] - 1, 0) / 4096
+      if spoiled == id or blocks.any(bad => first_block <= bad <= (ends[id] - 1) / 4096) {
+        withheld.push(id)
+      } else {
+        printed.add("{id}\t{payloads[id - 1]}\n")
+      }
+    }
+
+    set_faults(blocks.map(index => (segment_file(1), Fault.block(index))))
+    ended = run_command("read bus city --after {after else 0} --limit {limit else 9}")
+    expect ended.stdout == printed
+    if withheld.is_empty() {
+      expect ended.exit_code == 0 and ended.stderr == ""
+    } else if blocks.any(bad => bad * 4096 < ends[9]) {
+      expect ended.exit_code == 4 and named_ids(ended.stderr, "unreadable") == withheld
+      expect ended.stderr.starts_with(reason_line(1, io_error)) and ended.stderr.count("\n") == 2
+    } else {
+      expect ended.exit_code == 3 and named_ids(ended.stderr, "damaged") == withheld
+    }
+  })
+}
+
 // Crashes and races
 
 // Segments 1-2 and 3-4 are full, and 5 has room. Only depot is still waiting for 1 and 4. Record 5
