@@ -29,6 +29,7 @@
     above, it's still the same uploader.
 13. After a crash in a rename, the uploader is there under exactly one of its two names, and under
     the new one if the rename was confirmed.
+14. A bad block withholds only the records that touch it, and at most the next one.
 
 ## Other rules
 - A record is any bytes but a line feed, and may be empty. A carriage return is part of the record.
@@ -64,11 +65,13 @@
   `read`.
 - `read` passes over damaged or missing records, prints the rest, names the damaged ones and exits
   with 3. They don't count toward `--limit`, and they stay waiting until they're acknowledged.
-- `read` also passes over the whole of a segment that's there but can't be opened or read. At its
-  end it gives the disk's reason for each, names the waiting ids past `--after` on one line, as
-  `unreadable records: 3-4`, and exits with 4, even if it names damaged ones on another. They're
-  never called damaged, don't count toward `--limit`, and stay waiting. A `read` that needs nothing
-  from that segment exits with 0.
+- If a segment is there but can't be read whole, `read` prints each intact waiting record whose
+  line, with the line feed just before it, lies in readable 4096-byte blocks. That segment's other
+  waiting records are unreadable, and never damaged. So are all those of one that can't be opened.
+- `read` passes over unreadable records too. At its end it gives the disk's reason for each of their
+  segments, names them on one line, as `unreadable records: 3-4`, and exits with 4, even if it names
+  damaged ones on another. They don't count toward `--limit`, and stay waiting. A `read` that needs
+  none of them, within its `--after` and `--limit`, exits with 0.
 - A failure to read the manifest or to write the output stops a `read` at once, and it then doesn't
   name what it had passed over.
 - If the open segment's end is damaged or can't be read, `append` starts a new segment.

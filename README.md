@@ -47,8 +47,8 @@ a stream failed, as on a full disk. NOTES.md has the finer rules.
 The spool carries on past a bad segment file. If a finished one can't be deleted, `add`, `rename`,
 `append`, `ack` and `forget` name it on standard error and still do their job. If one can't be read,
 `read` prints the other records, names the rest as `unreadable records: 3-4`, and exits with 4.
-Those stay waiting and may be readable later, so an uploader should acknowledge just the ids that it
-got.
+A bad block costs only the records that touch it, and at most the next one. They stay waiting and
+may be readable later, so an uploader should acknowledge just the ids that it got.
 
 ## Renaming an uploader
 
@@ -175,8 +175,8 @@ an `ack`, or which code the command exits with.
   and a correct checksum.
 - If it runs to its end, each of the other waiting records is past the limit, is in a segment that
   was finished during the read, or is reported as either damaged or unreadable. It's called damaged
-  only if its file is missing or has no intact line for it, and unreadable only if opening or
-  reading that file failed.
+  only if its file is missing, or was read with no failure and has no intact line for it. It's
+  called unreadable only if opening or reading that file failed.
 - Once it has begun on the segments, it stops with an error exactly when it can't hand out a record
   or load the manifest again. It changes no file.
 
@@ -198,6 +198,7 @@ consistency each time that it's loaded.
   found. They're compared with a simple model, and run on a million records.
 - That valid commands succeed, and that a finished segment does leave the manifest and the disk.
 - Commands that run at once, including `init`, and what happens around damaged files.
+- That a `read` prints every intact record that's clear of the bad blocks, which are drawn.
 - That a change still does its job beside a file that can't be deleted, and names it once. Drawn
   sets of bad files are compared with the model, for changes and for reads.
 - Draining a full disk, which is simulated: with many gaps, after a crash or a disk error, and while

@@ -5,7 +5,7 @@ part of spool
 pub data PassedOver {
   damaged: IdSet = IdSet.new(),
   unreadable: IdSet = IdSet.new(),  // These may be intact, since a disk's failure may pass.
-  reasons: List<io.Error> = [],     // There's one for each unreadable segment.
+  reasons: List<io.Error> = [],     // There's one for each segment with an unreadable record.
 }
 
 pub fn PassedOver.is_empty(self) -> Bool {
@@ -64,7 +64,7 @@ fn Spool.read_segments<E>(
     last Spool.contents(_, segment) returned some(contents)
       and manifest.segments.has(segment)
       and segment.ids.has(id)
-      and records.has_record(contents, id, payload)
+      and records.has_record(contents.lines, id, payload)
   }
 
   // It passes over no waiting record in silence, and calls none damaged or unreadable that isn't.
@@ -111,7 +111,8 @@ fn Spool.read_segments<E>(
       continue
     }
 
-    payloads = records.payloads(contents, segment.ids)
+    payloads = records.payloads(contents.lines, segment.ids)
+    unreadable_before = unreadable.size
     prove every span in waiting {
       is_among(waiting, span.first) and is_among(waiting, span.last)
     }
@@ -131,10 +132,16 @@ fn Spool.read_segments<E>(
         if payloads[id - segment.ids.first] is some(payload) {
           deliver(id, payload, hand_out)
           count += 1
-        } else {
+        } else if contents.failure is none {
           damaged.push(Span { first: id, last: id })
+        } else {
+          unreadable.push(Span { first: id, last: id })
         }
       }
+    }
+
+    if unreadable.size > unreadable_before and contents.failure is some(reason) {
+      reasons.push(reason)
     }
   }
 
@@ -178,16 +185,23 @@ spec fn is_dealt_with(id: Int, limit: Size?) -> Bool {
     or any Spool.still_lists(_, segment) returned false { segment.ids.has(id) }
 }
 
-// Its segment's file is missing, or has no intact line for it.
+// Its segment's file is missing, or was read whole and has no intact line for it.
 spec fn was_damaged(id: Int) -> Bool {
   any Spool.contents(_, segment) returned found {
-    segment.ids.has(id) and (found is not some(contents) or records.lacks_record(contents, id))
+    segment.ids.has(id)
+      and (found is not some(contents)
+        or (contents.failure is none and records.lacks_record(contents.lines, id)))
   }
 }
 
-// The disk failed to open or read its segment's file.
+// The disk failed to open or read its segment's file, and no line that it did give is the record.
 spec fn was_unreadable(id: Int) -> Bool {
-  any Spool.contents(_, segment) failed { segment.ids.has(id) }
+  (any Spool.contents(_, segment) failed { segment.ids.has(id) })
+    or any Spool.contents(_, segment) returned some(contents) {
+      segment.ids.has(id)
+        and contents.failure is not none
+        and records.lacks_record(contents.lines, id)
+    }
 }
 
 fn Spool.still_lists(self, segment: Segment) -> Bool {
@@ -200,23 +214,83 @@ fn Spool.still_lists(self, segment: Segment) -> Bool {
   @load().segments.any(kept => kept.ids.first == segment.ids.first)
 }
 
-// Returns as many of the segment's confirmed bytes as its file has, or none if it's missing.
-fn Spool.contents(self, segment: Segment) -> List<u8>? {
+// As many of a segment's confirmed bytes as its file has. If reading them failed, it's just the
+// lines that are clear of bad blocks.
+data Contents { lines: List<u8>, failure: io.Error? = none }
+
+// Returns none if the segment's file is missing.
+fn Spool.contents(self, segment: Segment) -> Contents? {
   claim never uses files except [files.read]
   claim before io.open(path) { path == @segment_path(segment.ids.first) }
   claim if succeeds and result is none { io.open failed io.Error { reason: :missing, .. } }
   claim if fails { io.open failed or io.File.read_at failed }
+  claim if succeeds and result is some(found) {
+    (found.failure is none) == io.File.read_at never failed
+  }
+
   claim every stored: List<u8> {
     if succeeds
-        and result is some(confirmed)
+        and result is some(found)
         and io.holds(@segment_path(segment.ids.first).display(), stored) {
-      confirmed == stored[..min(stored.size, segment.size)]
+      confirmed = stored[..min(stored.size, segment.size)]
+      if found.failure is none {
+        found.lines == confirmed
+      } else {
+        records.are_all_in(found.lines, confirmed)
+      }
     }
   }
 
   file = try @open(segment)
-  var contents = List.filled(segment.size, u8(0))
-  size = file.read_at(0, edit contents)
-  contents.truncate(size)
-  contents
+  lines = read_part(file, 0, segment.size) catch failure {
+    if segment.size <= block_bytes { fail failure }
+    return Contents { lines: readable_lines(file, segment.size), failure }
+  }
+
+  Contents { lines }
+}
+
+// A disk fails to read whole blocks of this size.
+const block_bytes = 4096
+
+// Reads the file's first `size` bytes a block at a time, and leaves out the lines that a bad block
+// cuts.
+fn readable_lines(file: io.File, size: Size) -> List<u8> {
+  claim every stored: List<u8> {
+    if io.holds(file.name, stored) { records.are_all_in(result, stored[..min(stored.size, size)]) }
+  }
+
+  // The stretch is what has been read since the last bad block.
+  var lines = List<u8>(), stretch = List<u8>(), start: Size = 0, at: Size = 0
+  while at < size {
+    invariant records.is_whole(lines) and start + stretch.size == at <= size
+    invariant every stored: List<u8> {
+      confirmed = stored[..min(stored.size, size)]
+      if io.holds(file.name, stored) {
+        records.are_all_in(lines, confirmed) and records.has_stretch(confirmed, start, stretch)
+      }
+    }
+
+    end = min(at + block_bytes, size)
+    block = read_part(file, at, end - at) catch _ {
+      records.add_whole_lines(edit lines, stretch, start)
+      stretch.clear()
+      (start, at) = (end, end)
+      continue
+    }
+
+    stretch.extend(block)
+    if at + block.size < end { break }
+    at = end
+  }
+
+  records.add_whole_lines(edit lines, stretch, start)
+  lines
+}
+
+// Returns fewer bytes only if the file ends first.
+fn read_part(file: io.File, at: Size, size: Size) -> List<u8> {
+  var part = List.filled(size, u8(0))
+  part.truncate(file.read_at(at, edit part))
+  part
 }

@@ -63,6 +63,74 @@ pub proof fn adding_a_line(lines: [u8], line: [u8], id: Int, payload: [u8]) {
   }
 }
 
+// Whether each record of `lines` is in `contents` too.
+pub spec fn are_all_in(lines: [u8], contents: [u8]) -> Bool {
+  every id: Int {
+    every payload: List<u8> {
+      if has_record(lines, id, payload) { has_record(contents, id, payload) }
+    }
+  }
+}
+
+// Adds the whole lines of a stretch that begins at this offset in its file. Unless that's 0, what
+// comes before its first line feed may be the end of a payload, however much it looks like a line.
+pub fn add_whole_lines(edit lines: List<u8>, stretch: [u8], at: Size) {
+  proved require is_whole(lines)
+  claim is_whole(lines)
+  claim every contents: List<u8> {
+    if are_all_in(old lines, contents) and has_stretch(contents, at, stretch) {
+      are_all_in(lines, contents)
+    }
+  }
+
+  last = stretch.find_last('\n') else return
+  first = if at == 0 { 0 } else { stretch[..last].find_or_end('\n') + 1 }
+  whole = stretch[first..last + 1]
+  proof joining(lines, whole)
+  prove every contents: List<u8> {
+    if has_stretch(contents, at, stretch) { are_all_in(whole, contents) }
+  } by {
+    if has_stretch(contents, at, stretch) { slicing(contents, at + first, at + last + 1) }
+  }
+
+  lines.extend(whole)
+}
+
+pub spec fn is_whole(lines: [u8]) -> Bool { lines.is_empty() or lines.last() == '\n' }
+
+pub spec fn has_stretch(contents: [u8], at: Int, stretch: [u8]) -> Bool {
+  stretch.is_empty()
+    or (0 <= at <= contents.size - stretch.size and contents[at..at + stretch.size] == stretch)
+}
+
+// What follows whole lines neither spoils their records nor makes up any.
+proof fn joining(lines: [u8], rest: [u8]) {
+  require is_whole(lines)
+  claim every id: Int {
+    every payload: List<u8> {
+      has_record(lines + rest, id, payload)
+        == (has_record(lines, id, payload) or has_record(rest, id, payload))
+    }
+  }
+
+  if not lines.is_empty() {
+    front = lines[..lines.size - 1]
+    prove lines == front + ['\n'] + []
+    prove lines + rest == front + ['\n'] + rest
+  }
+}
+
+proof fn slicing(contents: [u8], start: Int, end: Int) {
+  require 0 <= start <= end <= contents.size
+  require is_whole(contents[..start]), is_whole(contents[start..end])
+  claim are_all_in(contents[start..end], contents)
+
+  joining(contents[start..end], contents[end..])
+  joining(contents[..start], contents[start..])
+  prove contents[start..end] + contents[end..] == contents[start..]
+  prove contents[..start] + contents[start..] == contents
+}
+
 data Record { id: Int, payload: [u8] }
 
 // Takes a line without its line feed, and returns none if it's damaged.
