@@ -867,6 +867,37 @@ test "whichever blocks are bad, a read prints each intact record that's clear of
   })
 }
 
+test "an open segment that can't be written is followed by a new one" with scenarios {
+  fault = each(Fault.writes, Fault.syncs)
+  (arguments, input) = each(("append bus", "cc\n"), (append_door, "1\tcc\n"))
+  with_worn_card(1_048_576, () => {
+    perform("append bus", "aa\nbb\n")
+    set_faults([(segment_file(1), fault), (segment_file(3), fault)])
+    expect run_command(arguments, input)
+      == CommandResult { exit_code: 4, stderr: reason_line(3, io_error) }
+
+    set_faults([(segment_file(1), fault)])
+    expect output_of(arguments, input) == "3\n"
+    power_loss()
+    expect output_of("read bus city") == "1\taa\n2\tbb\n3\tcc\n"
+    expect output_of("status bus").ends_with("""
+      segment 1-2: 28 bytes, kept for city depot
+      segment 3: 14 bytes, kept for city depot
+
+      """)
+  })
+}
+
+test "a full disk isn't taken for a segment that can't be written" with scenarios {
+  with_spool(() => {
+    perform("append bus", "a\n")
+    faults = "error(Disk.write_at, 1, failed(full))"
+    expect simulate(replay: faults, () => run_command("append bus", "b\n"))
+      == CommandResult { exit_code: 4, stderr: reason_line(1, "the disk is full") }
+    expect segment_files() == [1]
+  })
+}
+
 // Crashes and races
 
 // Segments 1-2 and 3-4 are full, and 5 has room. Only depot is still waiting for 1 and 4. Record 5
