@@ -1671,7 +1671,7 @@ fn Model.source_lines(self) -> List<Text> {
   lines
 }
 
-// Returns the exit code. The segment files that are named for an id in `bad` can't be used at all.
+// Returns the exit code. The segment files that are named for an id in `bad` can't be written.
 fn Model.take_step(edit self, step: Step, bad: [Int]) -> Int {
   match step {
     :append(count) => {
@@ -1750,12 +1750,17 @@ fn take_real_step(step: Step, model: Model) -> CommandResult {
 }
 
 // Takes a step in the spool and in the model, with some files bad just meanwhile, and compares
-// them.
-fn check_step(edit model: Model, step: Step, bad: [Int] = []) {
+// them. The bad files have this fault, or with none they can't be used at all.
+fn check_step(edit model: Model, step: Step, bad: [Int] = [], fault: Fault? = none) {
   files_before = segment_files()
-  set_bad_files(bad)
+  if fault is some(kind) {
+    set_faults(bad.map(first => (segment_file(first), kind)))
+  } else {
+    set_bad_files(bad)
+  }
+
   ended = take_real_step(step, model)
-  set_bad_files([])
+  if fault is none { set_bad_files([]) } else { set_faults([]) }
   expect ended.exit_code == model.take_step(step, bad)
 
   report = output_of("status bus")
@@ -1780,7 +1785,7 @@ fn check_step(edit model: Model, step: Step, bad: [Int] = []) {
   if step is :power_cut { return }
 
   // Each finished file is deleted or named, though a failed append may leave new ones behind.
-  stuck = files_before.filter(first => bad.has(first) and not kept.has(first))
+  stuck = files_before.filter(first => fault is none and bad.has(first) and not kept.has(first))
   if ended.exit_code != 4 { expect segment_files() == (kept + stuck).sorted() }
   var warnings = ended.stderr.lines().map(line => "{line}\n")
   if ended.exit_code != 0 { _ = warnings.pop() }  // The last line says why it failed.
@@ -1809,6 +1814,25 @@ test "whichever files go bad, the command agrees with the model" (steps: WornSte
     }
 
     for (step, bad) in steps { check_step(edit model, step, bad.map(first => Int(first))) }
+  })
+}
+
+// Each step has a fault, and says which of the files from the last record's on have it.
+type FaultySteps = List<(Step, WriteFault, [Bool; 3])> where 3 <= it.size <= 10
+type WriteFault = Fault where it is not :block(_)
+
+test "whichever files can't be written, the command agrees with the model" (steps: FaultySteps)
+    with scenarios {
+  set_time_limit(120s)
+  scenarios.run(main_on_worn_card, autostart: false, () => {
+    set_faults([])
+    perform("init bus --segment-bytes 30")
+    var model = Model {}
+    for step in [Step.add(:city), :append(1)] { check_step(edit model, step) }
+    for (step, fault, is_bad) in steps {
+      bad = [0, 1, 2].filter(i => is_bad[i]).map(i => model.last_id + i)
+      check_step(edit model, step, bad, fault)
+    }
   })
 }
 

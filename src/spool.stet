@@ -440,8 +440,10 @@ fn Spool.write_records(self, edit manifest: Manifest, payloads: [[u8]]) -> Span 
     }
   }
 
-  // Only a write can stop it, and never the state of the records that are already there.
-  claim if fails { Spool.write failed }
+  // Only a full disk or a new segment can stop it, and never a segment that's already there.
+  claim if fails {
+    any Spool.write(_, piece) failed failure { failure.reason is :full or piece.place.at == 0 }
+  }
 
   first = manifest.last_id + 1
   is_open = manifest.open_segment() is some(segment) and @ends_cleanly(segment)
