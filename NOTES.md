@@ -30,6 +30,8 @@
 13. After a crash in a rename, the uploader is there under exactly one of its two names, and under
     the new one if the rename was confirmed.
 14. A bad block withholds only the records that touch it, and at most the next one.
+15. While the disk has room, an open segment that can't be written never stops recording, loses a
+    confirmed record or stores one twice.
 
 ## Other rules
 - A record is any bytes but a line feed, and may be empty. A carriage return is part of the record.
@@ -74,7 +76,9 @@
   none of them, within its `--after` and `--limit`, exits with 0.
 - A failure to read the manifest or to write the output stops a `read` at once, and it then doesn't
   name what it had passed over.
-- If the open segment's end is damaged or can't be read, `append` starts a new segment.
+- If the open segment's end is damaged or can't be read, or if its file can't be written or synced,
+  `append` starts a new segment and says nothing. It exits with 4 if the disk is full, or if the new
+  segment fails too.
 - A damaged manifest stops every command, and a missing one makes `init` refuse a folder that has
   segments. Nothing is deleted, and there's no repair command, but the segments can be read as text.
 - When the disk is full, `append` fails. Old records are never dropped to make room for new ones.

@@ -45,10 +45,11 @@ The exit code is 1 for a refusal, 2 for a wrong command line, 3 for damaged data
 a stream failed, as on a full disk. NOTES.md has the finer rules.
 
 The spool carries on past a bad segment file. If a finished one can't be deleted, `add`, `rename`,
-`append`, `ack` and `forget` name it on standard error and still do their job. If one can't be read,
-`read` prints the other records, names the rest as `unreadable records: 3-4`, and exits with 4.
-A bad block costs only the records that touch it, and at most the next one. They stay waiting and
-may be readable later, so an uploader should acknowledge just the ids that it got.
+`append`, `ack` and `forget` name it on standard error and still do their job. If the open one can't be
+written, `append` starts a new one. If one can't be read, `read` prints the other records, names the
+rest as `unreadable records: 3-4`, and exits with 4. A bad block costs only the records that touch
+it, and at most the next one. They stay waiting and may be readable later, so an uploader should
+acknowledge just the ids that it got.
 
 ## Renaming an uploader
 
@@ -153,6 +154,7 @@ an `ack`, or which code the command exits with.
 - An `append` prints ids only after a durable save of a manifest that lists those records under
   them. Before that save, each record has been written and synced, as a line that reads back, in the
   segment that lists it. No write or cut starts inside a segment's confirmed bytes.
+- The step that writes a batch fails only if the disk is full or a new segment can't be written.
 - The bytes that a save wrote load as the same manifest. That its uploaders and sources come back in
   the same order is only tested.
 - A segment is deleted only if the manifest that was just loaded or saved doesn't list it.

@@ -18,6 +18,14 @@ spec fn Piece.ends(self, segment: Segment) -> Bool {
 pub fn lay_out(edit manifest: Manifest, payloads: [[u8]], is_open: Bool) -> List<Piece> {
   claim every piece in result { (old manifest).is_unused(piece.place) }
   claim end_last_segments(result, manifest.segments)
+
+  // Only the first piece can go in a segment that's already there, and only if that's open.
+  claim every at, piece in result {
+    piece.place.at == 0 or (at == 0 and is_open and piece.place.segment <= old manifest.last_id)
+  }
+
+  claim is_open or only_adds_segments(manifest, old manifest)
+
   claim every index, payload in payloads {
     any at, piece in result {
       piece.stores(
@@ -50,6 +58,7 @@ pub fn lay_out(edit manifest: Manifest, payloads: [[u8]], is_open: Bool) -> List
     invariant manifest.segments.size >= old manifest.segments.size
     invariant every at, segment in old manifest.segments { manifest.segments[at].contains(segment) }
     invariant end_last_segments(pieces, manifest.segments)
+    invariant is_open or only_adds_segments(manifest, old manifest)
     invariant every piece in pieces { piece.lines.last() == '\n' }
     invariant every done in 0..index {
       any at, piece in pieces {
@@ -86,4 +95,14 @@ pub fn lay_out(edit manifest: Manifest, payloads: [[u8]], is_open: Bool) -> List
 spec fn end_last_segments(pieces: [Piece], segments: [Segment]) -> Bool {
   pieces.size <= segments.size
     and every index, piece in pieces { piece.ends(segments[segments.size - pieces.size + index]) }
+}
+
+spec fn only_adds_segments(manifest: Manifest, earlier: Manifest) -> Bool {
+  every at, segment in manifest.segments {
+    if at < earlier.segments.size {
+      segment == earlier.segments[at]
+    } else {
+      segment.ids.first > earlier.last_id
+    }
+  }
 }

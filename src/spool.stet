@@ -313,8 +313,12 @@ fn Spool.segments_on_disk(self) -> List<Id> {
 // If it fails while saving the manifest, they may have been stored.
 pub fn Spool.append(self, payloads: [[u8]], edit undeleted: Undeleted) -> Span {
   require not payloads.is_empty(), payloads.all(payload => not payload.has('\n'))
-  claim before Spool.save(_, _, _) { Spool.write called and Spool.write never failed }
   claim if succeeds { Spool.save returned _ }
+
+  // What it saves lists nothing that a failed write may have left.
+  claim before Spool.save(manifest: saved) {
+    Spool.write called and every Spool.write(_, piece) failed { saved.is_unused(piece.place) }
+  }
 
   // What it saves lists each payload under a new id, which every uploader is waiting for.
   claim before Spool.save(manifest: saved) {
@@ -434,10 +438,15 @@ pub fn Spool.append_numbered(
 type NothingNew { answers: List<Answer> }
 
 fn Spool.write_records(self, edit manifest: Manifest, payloads: [[u8]]) -> Span {
+  require not payloads.is_empty()
   claim if succeeds {
     every index, payload in payloads {
       is_written(manifest, old manifest.last_id + 1 + index, payload)
     }
+  }
+
+  claim if succeeds {
+    every Spool.write(_, piece) failed { manifest.is_unused(piece.place) }
   }
 
   // Only a full disk or a new segment can stop it, and never a segment that's already there.
@@ -447,16 +456,37 @@ fn Spool.write_records(self, edit manifest: Manifest, payloads: [[u8]]) -> Span 
 
   first = manifest.last_id + 1
   is_open = manifest.open_segment() is some(segment) and @ends_cleanly(segment)
-  pieces = lay_out(edit manifest, payloads, is_open)
+  earlier = copy manifest
+  var pieces = lay_out(edit manifest, payloads, is_open)
+  if pieces[0].place.at > 0 and not @try_to_extend(pieces[0]) {
+    manifest = earlier
+    pieces = lay_out(edit manifest, payloads, is_open: false)
+  }
+
+  // That leaves the pieces that start a segment.
   for at, piece in pieces {
-    invariant every done in 0..at {
-      any Spool.write(_, written) returned _ { identical(written, pieces[done]) }
+    invariant every done, written in pieces {
+      if done < at or written.place.at > 0 { has_written(written) }
     }
 
-    @write(piece)
+    if piece.place.at == 0 { @write(piece) }
   }
 
   Span { first, last: manifest.last_id }
+}
+
+// Adds to the open segment. Returns false if its file can't be written, though the disk isn't full.
+fn Spool.try_to_extend(self, piece: Piece) -> Bool {
+  @write(piece) catch failure {
+    if failure.reason is :full { fail failure }
+    return false
+  }
+
+  true
+}
+
+spec fn has_written(piece: Piece) -> Bool {
+  any Spool.write(_, written) returned _ { identical(written, piece) }
 }
 
 spec fn is_written(manifest: Manifest, id: Int, payload: [u8]) -> Bool {
