@@ -898,6 +898,65 @@ test "a full disk isn't taken for a segment that can't be written" with scenario
   })
 }
 
+const reserve_file = "bus/spool.reserve"
+
+fn reserve_line(reason: Str) -> Text { "spool: couldn't use \"{reserve_file}\": {reason}\n" }
+
+test "each change names a folder in place of the reserve, and still does its job" with scenarios {
+  scenarios.run(main, autostart: false, () => {
+    write_file("{reserve_file}/stuck", "x\n")
+    perform("init bus --segment-bytes 30")
+    for (arguments, input, stdout) in [
+      ("add bus city", "", ""),
+      ("append bus", "aa\nbb\ncc\n", "1\n2\n3\n"),
+      (append_door, "1\tdd\n1\tdd\n", "4\nrepeat\n"),
+      ("ack bus city 1-2 4", "", ""),
+      ("rename bus city township", "", ""),
+    ] {
+      expect run_command(arguments, input)
+        == CommandResult { stdout, stderr: reserve_line("it's a folder") }
+    }
+
+    expect output_of("read bus township") == "3\tcc\n"
+    expect output_of("status bus") == """
+      4 records appended
+      uploader township: cursor 2, 1 waiting: 3
+      source door: 1 stored: 1
+      segment 3-4: 28 bytes, kept for township
+
+      """
+  })
+}
+
+test "an open pipe names a short reserve that can't be written just once" with scenarios {
+  with_worn_card(1_048_576, () => {
+    write_file(reserve_file, List.filled(1000, u8(0)))
+    set_faults([(reserve_file, :writes)])
+    producer = start_command("append bus")
+    producer.type_text("aa\n")
+    expect becomes_true(1s, () => producer.stderr() == reserve_line(io_error))
+
+    producer.type_text("bb\n")
+    producer.close_input()
+    expect producer.wait_for_exit(1s) == 0
+    expect producer.stdout() == "1\n2\n" and producer.stderr() == reserve_line(io_error)
+    expect run_command("ack bus city 1") == CommandResult { stderr: reserve_line(io_error) }
+  })
+}
+
+test "a full disk with a bad reserve names both, and changes nothing" with scenarios {
+  with_backlog(() => {
+    before = output_of("status bus")
+    remove_file(reserve_file)
+    write_file("{reserve_file}/stuck", "x\n")
+    set_free_bytes(0)
+    ended = run_command("ack bus depot 1")
+    expect ended.exit_code == 4 and ended.stderr.count(reserve_file) == 1
+    expect ended.stderr.ends_with("spool: \"bus/spool.manifest\": the disk is full\n")
+    expect output_of("status bus") == before
+  })
+}
+
 // Crashes and races
 
 // Segments 1-2 and 3-4 are full, and 5 has room. Only depot is still waiting for 1 and 4. Record 5
