@@ -1808,6 +1808,20 @@ fn take_real_step(step: Step, model: Model) -> CommandResult {
   }
 }
 
+fn expect_state_of(model: Model) {
+  report = output_of("status bus")
+  listed = report.lines().filter_map(line => Text((try line.strip_prefix("uploader ")).cut(':').0))
+  expect listed == model.waiting.keys()
+  for name, ids in model.waiting {
+    cursor = (ids.first() else model.last_id + 1) - 1
+    expect report.contains("uploader {name}: cursor {cursor}, {ids.size} waiting")
+    expect output_of("read bus {name}") == ids.map(id => "{id}\t{letter(id)}\n").join("")
+  }
+
+  source_lines = report.lines().filter(line => line.starts_with("source ")).map(line => Text(line))
+  expect source_lines == model.source_lines()
+}
+
 // Takes a step in the spool and in the model, with some files bad just meanwhile, and compares
 // them. The bad files have this fault, or with none they can't be used at all.
 fn check_step(edit model: Model, step: Step, bad: [Int] = [], fault: Fault? = none) {
@@ -1821,18 +1835,7 @@ fn check_step(edit model: Model, step: Step, bad: [Int] = [], fault: Fault? = no
   ended = take_real_step(step, model)
   if fault is none { set_bad_files([]) } else { set_faults([]) }
   expect ended.exit_code == model.take_step(step, bad)
-
-  report = output_of("status bus")
-  listed = report.lines().filter_map(line => Text((try line.strip_prefix("uploader ")).cut(':').0))
-  expect listed == model.waiting.keys()
-  for name, ids in model.waiting {
-    cursor = (ids.first() else model.last_id + 1) - 1
-    expect report.contains("uploader {name}: cursor {cursor}, {ids.size} waiting")
-    expect output_of("read bus {name}") == ids.map(id => "{id}\t{letter(id)}\n").join("")
-  }
-
-  source_lines = report.lines().filter(line => line.starts_with("source ")).map(line => Text(line))
-  expect source_lines == model.source_lines()
+  expect_state_of(model)
   if step is :send(source, _) | :forget(source) {
     expect output_of("stored bus {source.name}")
       == model.runs(source).map(span => "{span}\n").join("")
@@ -1891,6 +1894,64 @@ test "whichever files can't be written, the command agrees with the model" (step
     for (step, fault, is_bad) in steps {
       bad = [0, 1, 2].filter(i => is_bad[i]).map(i => model.last_id + i)
       check_step(edit model, step, bad, fault)
+    }
+  })
+}
+
+type BadReserve = folder | unopenable | unwritable | unsyncable | too_large_to_keep
+
+// Replaces the reserve with this one, and returns the reason that the disk will give.
+fn BadReserve.put_in_place(self) -> Text {
+  set_bad_files([])
+  main_host().run_function(() => io.remove_tree(reserve_file))
+  match self {
+    :folder => {
+      write_file("{reserve_file}/stuck", "x\n")
+      return "it's a folder"
+    }
+    :unopenable => {
+      main_host().edit_disk(disk => { disk.denied = [reserve_file] })
+      return "access is denied"
+    }
+    :unwritable => set_faults([(reserve_file, :writes)])
+    :unsyncable => set_faults([(reserve_file, :syncs)])
+    :too_large_to_keep => {
+      write_file(reserve_file, List.filled(600_000, u8(0)))
+      set_faults([(reserve_file, :resizes)])
+    }
+  }
+
+  io_error
+}
+
+type StepsWithReserves = List<(Step, BadReserve)> where 3 <= it.size <= 10
+
+test "whatever is wrong with the reserve, the command agrees with the model" (
+  steps: StepsWithReserves,
+) with scenarios {
+  set_time_limit(120s)
+  scenarios.run(main_on_worn_card, autostart: false, () => {
+    set_faults([])
+    perform("init bus --segment-bytes 30")
+    var model = Model {}
+    for step in [Step.add(:city), :append(3)] { check_step(edit model, step) }
+    for (step, reserve) in steps {
+      warning = reserve_line(reserve.put_in_place())
+      last_id = model.last_id
+      ended = take_real_step(step, model)
+      expect ended.exit_code == model.take_step(step, [])
+      expect_state_of(model)
+
+      // Only a change that has something to save uses the reserve.
+      is_saved = match step {
+        :append(_) | :send(_, _) => model.last_id > last_id
+        :rename(from, to) => ended.exit_code == 0 and from != to
+        :add(_) | :ack(_, _, _) | :forget(_) => ended.exit_code == 0
+        :power_cut => false
+      }
+
+      expect ended.stderr.count(reserve_file) == if is_saved { 1 } else { 0 }
+      if is_saved { expect ended.stderr.starts_with(warning) }
     }
   })
 }
