@@ -30,8 +30,8 @@
 13. After a crash in a rename, the uploader is there under exactly one of its two names, and under
     the new one if the rename was confirmed.
 14. A bad block withholds only the records that touch it, and at most the next one.
-15. While the disk has room, an open segment that can't be written never stops recording, loses a
-    confirmed record or stores one twice.
+15. While the disk has room, neither an open segment that can't be written nor a bad reserve stops
+    recording, loses a confirmed record or stores one twice.
 
 ## Other rules
 - A record is any bytes but a line feed, and may be empty. A carriage return is part of the record.
@@ -81,6 +81,9 @@
   segment fails too.
 - A damaged manifest stops every command, and a missing one makes `init` refuse a folder that has
   segments. Nothing is deleted, and there's no repair command, but the segments can be read as text.
+- If the reserve fails for any reason but a full disk, a change goes on without it, and is then not
+  held back to keep room for an `ack`. The command names it once on standard error, with the disk's
+  reason. One that saves nothing doesn't use the reserve, and nor does `init`.
 - When the disk is full, `append` fails. Old records are never dropped to make room for new ones.
 - On a full disk, an `ack` uses a part of the reserve and then takes back as much as fits, even if
   it has failed. `append` fails until all of it fits again.

@@ -51,6 +51,10 @@ rest as `unreadable records: 3-4`, and exits with 4. A bad block costs only the 
 it, and at most the next one. They stay waiting and may be readable later, so an uploader should
 acknowledge just the ids that it got.
 
+It carries on past a bad `spool.reserve` too, and says `couldn't use "bus/spool.reserve"` on standard
+error. **A disk that fills may then not drain,** so delete whatever has that name, and the next change
+makes a new reserve.
+
 ## Renaming an uploader
 
     $ spool rename bus depot garage
@@ -155,6 +159,7 @@ an `ack`, or which code the command exits with.
   them. Before that save, each record has been written and synced, as a line that reads back, in the
   segment that lists it. No write or cut starts inside a segment's confirmed bytes.
 - The step that writes a batch fails only if the disk is full or a new segment can't be written.
+- The steps that grow, cut or give up the reserve fail only if the disk is full.
 - The bytes that a save wrote load as the same manifest. That its uploaders and sources come back in
   the same order is only tested.
 - A segment is deleted only if the manifest that was just loaded or saved doesn't list it.
@@ -202,7 +207,8 @@ consistency each time that it's loaded.
 - Commands that run at once, including `init`, and what happens around damaged files.
 - That a `read` prints every intact record that's clear of the bad blocks, which are drawn.
 - That a change still does its job beside a file that can't be deleted, and names it once. Drawn
-  sets of bad files are compared with the model, for changes and for reads.
+  sets of bad files are compared with the model, for changes and for reads. So are segments that
+  can't be written, and bad reserves.
 - Draining a full disk, which is simulated: with many gaps, after a crash or a disk error, and while
   something keeps filling it. So is the room that sources leave for the next `ack` or `forget`,
   and that a longer name leaves for the next `ack`. REVIEWS.md has a case that doesn't drain.

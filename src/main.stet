@@ -6,7 +6,7 @@ import tasks
 import ./ids { IdSet, Span, list_text }
 import ./manifest { Manifest, Name, Refusal, SegmentLimit }
 import ./numbered { Answer }
-import ./spool { PassedOver, Problem, Spool, Undeleted }
+import ./spool { BadFiles, PassedOver, Problem, Spool }
 import ./status
 
 // These are the only ways that the folder is changed.
@@ -95,28 +95,34 @@ table Exit  | code: u8 {
   io_failed | 4
 }
 
-// The files that this command couldn't delete, and how many of them it has named so far.
-type Warnings { undeleted: Undeleted = Map(), printed: Size = 0 }
+// The bad files that this command has met, and how many of them it has named so far.
+type Warnings { bad_files: BadFiles = Map(), printed: Size = 0 }
 
 // This is called between changes, so a blocked standard error never holds the spool's lock.
 fn Warnings.print_new(edit self) {
-  for failure in @undeleted.values()[@printed..] { Log.line("spool: couldn't delete {failure}") }
-  @printed = @undeleted.size
+  for entry in @bad_files.entry_list()[@printed..] {
+    match entry.key {
+      :undeleted(_) => Log.line("spool: couldn't delete {entry.value}")
+      :reserve => Log.line("spool: couldn't use {entry.value}")
+    }
+  }
+
+  @printed = @bad_files.size
 }
 
 fn run(command: Command, edit warnings: Warnings) {
   match command {
     :init(dir, options) => Spool(dir.path()).create(options.segment_bytes)
-    :add(dir, uploader) => Spool(dir.path()).add_uploader(uploader, edit warnings.undeleted)
+    :add(dir, uploader) => Spool(dir.path()).add_uploader(uploader, edit warnings.bad_files)
     :rename(dir, old_name, new_name) =>
-      Spool(dir.path()).rename_uploader(old_name, new_name, edit warnings.undeleted)
+      Spool(dir.path()).rename_uploader(old_name, new_name, edit warnings.bad_files)
     :append(dir, options) => append_input(Spool(dir.path()), options.source, edit warnings)
     :read(dir, uploader, options) => print_waiting(Spool(dir.path()), uploader, options)
     :ack(dir, uploader, ids) =>
-      Spool(dir.path()).acknowledge(uploader, ids, edit warnings.undeleted)
+      Spool(dir.path()).acknowledge(uploader, ids, edit warnings.bad_files)
     :status(dir) => io.write_stdout(status.report(Spool(dir.path()).load()))
     :stored(dir, source) => print_runs(Spool(dir.path()).load().numbers_of(source))
-    :forget(dir, source) => Spool(dir.path()).forget(source, edit warnings.undeleted)
+    :forget(dir, source) => Spool(dir.path()).forget(source, edit warnings.bad_files)
   }
 }
 
@@ -142,11 +148,11 @@ fn append_input(spool: Spool, source: Name?, edit warnings: Warnings) {
       lines = input.buffered()[..end].split('\n').list()
       if source is some(name) {
         started = Clock.monotonic()
-        refused = answer_batch(spool, name, lines, edit warnings.undeleted)
+        refused = answer_batch(spool, name, lines, edit warnings.bad_files)
         first_refused_line = first_refused_line else refused.map(index => line_count + index + 1)
         wait = wait_after(end, Clock.monotonic() - started)
       } else {
-        confirm(spool.append(lines, edit warnings.undeleted))
+        confirm(spool.append(lines, edit warnings.bad_files))
       }
 
       line_count += lines.size
@@ -198,7 +204,7 @@ fn confirm(stored: Span) {
 }
 
 // Stores and answers a source's lines, and returns the position of the first that was refused.
-fn answer_batch(spool: Spool, source: Name, lines: [[u8]], edit undeleted: Undeleted) -> Int? {
+fn answer_batch(spool: Spool, source: Name, lines: [[u8]], edit bad_files: BadFiles) -> Int? {
   claim before print_answers(answers) { last Spool.append_numbered returned answers }
   claim before Spool.append_numbered(_, name, parsed, _) {
     name == source
@@ -206,7 +212,7 @@ fn answer_batch(spool: Spool, source: Name, lines: [[u8]], edit undeleted: Undel
       and every at, line in lines { parsed[at] == numbered.parse(line) }
   }
 
-  answers = spool.append_numbered(source, lines.map(line => numbered.parse(line)), edit undeleted)
+  answers = spool.append_numbered(source, lines.map(line => numbered.parse(line)), edit bad_files)
   print_answers(answers)
   answers.find(:refused)
 }

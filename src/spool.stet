@@ -16,9 +16,10 @@ import ./records
 
 pub type Problem = no_spool | damaged_manifest | lost_manifest | other_limit(SegmentLimit)
 
-// The finished segments whose files couldn't be deleted, by their first ids, with the disk's
-// reason. A change only adds to the end of it, even if the change then fails.
-pub type Undeleted = Map<Id, io.Error>
+// The files that a change carried on without, each with the disk's reason. A change only adds to
+// the end of it, even if the change then fails.
+pub type BadFiles = Map<BadFile, io.Error>
+pub type BadFile = undeleted(Id) | reserve
 
 pub type Spool { folder: Path }
 
@@ -43,7 +44,7 @@ pub fn Spool.create(self, segment_limit: SegmentLimit) {
   if manifest.segment_limit != segment_limit { fail Problem.other_limit(manifest.segment_limit) }
 }
 
-pub fn Spool.add_uploader(self, name: Name, edit undeleted: Undeleted) {
+pub fn Spool.add_uploader(self, name: Name, edit bad_files: BadFiles) {
   claim if succeeds {
     last Spool.load returned loaded
       and last Spool.save(manifest: saved) returned _
@@ -56,11 +57,11 @@ pub fn Spool.add_uploader(self, name: Name, edit undeleted: Undeleted) {
     last Spool.load returned loaded and identical(saved.sources, loaded.sources)
   }
 
-  @change(edit undeleted, (edit manifest) => manifest.add_uploader(name))
+  @change(edit bad_files, (edit manifest, edit _) => manifest.add_uploader(name))
 }
 
 // Returns once the new name would survive a power cut.
-pub fn Spool.rename_uploader(self, old_name: Name, new_name: Name, edit undeleted: Undeleted) {
+pub fn Spool.rename_uploader(self, old_name: Name, new_name: Name, edit bad_files: BadFiles) {
   claim if succeeds { new_name == old_name or Spool.save returned _ }
   claim if new_name == old_name { Spool.save never called }
 
@@ -82,12 +83,12 @@ pub fn Spool.rename_uploader(self, old_name: Name, new_name: Name, edit undelete
       }
   }
 
-  @change(edit undeleted, (edit manifest) => {
+  @change(edit bad_files, (edit manifest, edit met) => {
     manifest.rename_uploader(old_name, new_name)
     if new_name == old_name { fail SameName {} }
 
     // No ack frees the room that a name takes, so it gets none of the reserve's spare step.
-    if new_name.size > old_name.size { @reserve_for_growth(manifest, reserve_step) }
+    if new_name.size > old_name.size { @reserve_for_growth(manifest, reserve_step, edit met) }
   }) catch SameName(_) {}
 }
 
@@ -95,7 +96,7 @@ pub fn Spool.rename_uploader(self, old_name: Name, new_name: Name, edit undelete
 type SameName {}
 
 // Returns once the acknowledgments would survive a power cut.
-pub fn Spool.acknowledge(self, name: Name, spans: [Span], edit undeleted: Undeleted) {
+pub fn Spool.acknowledge(self, name: Name, spans: [Span], edit bad_files: BadFiles) {
   claim if succeeds { Spool.save returned _ }
 
   // What it saves is what it loaded, with just these ids added, for just this uploader.
@@ -113,11 +114,11 @@ pub fn Spool.acknowledge(self, name: Name, spans: [Span], edit undeleted: Undele
       and identical(saved.sources, loaded.sources)
   }
 
-  @change(edit undeleted, (edit manifest) => manifest.acknowledge(name, spans))
+  @change(edit bad_files, (edit manifest, edit _) => manifest.acknowledge(name, spans))
 }
 
 // Returns once the source would stay forgotten after a power cut.
-pub fn Spool.forget(self, source: Name, edit undeleted: Undeleted) {
+pub fn Spool.forget(self, source: Name, edit bad_files: BadFiles) {
   claim if succeeds { Spool.save returned _ }
 
   // What it saves is what it loaded, without just this source.
@@ -129,11 +130,15 @@ pub fn Spool.forget(self, source: Name, edit undeleted: Undeleted) {
       and saved.last_id == loaded.last_id
   }
 
-  @change(edit undeleted, (edit manifest) => manifest.forget(source))
+  @change(edit bad_files, (edit manifest, edit _) => manifest.forget(source))
 }
 
 // Every change to an existing spool goes through here.
-fn Spool.change<T, E>(self, edit undeleted: Undeleted, apply: fn(edit Manifest) -> T fails E) -> T {
+fn Spool.change<T, E>(
+  self,
+  edit bad_files: BadFiles,
+  apply: fn(edit Manifest, edit BadFiles) -> T fails E,
+) -> T {
   // A sweep goes by the manifest that's on the disk, and never by one that's yet to be saved.
   claim before Spool.sweep(manifest: swept) {
     if Spool.save called {
@@ -151,39 +156,45 @@ fn Spool.change<T, E>(self, edit undeleted: Undeleted, apply: fn(edit Manifest) 
   var manifest = @load()
 
   // After a crash, this may free the space that the change needs.
-  @sweep(lock, manifest, edit undeleted)
+  @sweep(lock, manifest, edit bad_files)
 
   entries = manifest.entry_count()
-  outcome = apply(edit manifest)
+  outcome = apply(edit manifest, edit bad_files)
   manifest.release_delivered()
-  if manifest.entry_count() > entries { @reserve_for_growth(manifest, spare_bytes) }
+  if manifest.entry_count() > entries { @reserve_for_growth(manifest, spare_bytes, edit bad_files) }
 
-  held = @reserve_size()
+  held = @reserve_size() catch _ { 0 }  // Each use of the reserve looks again, and names a failure.
   {
     @save(lock, manifest) catch io.Error { reason: :full, .. } {
-      @save_with_reserve(lock, manifest, held)
+      @save_with_reserve(lock, manifest, held, edit bad_files)
     }
 
-    @sweep(lock, manifest, edit undeleted)
+    @sweep(lock, manifest, edit bad_files)
   } catch failure {
-    @keep_reserve(held) catch _ {}  // The first failure is the one to report.
+    @keep_reserve(held, edit bad_files) catch _ {}  // The first failure is the one to report.
     fail failure
   }
 
   // The change is saved either way. Without a whole reserve, it's the next append that's refused.
-  @keep_reserve(reserve_for(manifest)) catch io.Error { reason: :full, .. } {}
+  @fit_reserve(manifest, edit bad_files) catch io.Error { reason: :full, .. } {}
   outcome
 }
 
 // Saves on a full disk, given the reserve's size. It gives up only what the manifest takes, so if
 // it crashes, or another program takes that room, the rest is still there for the next try.
-inline fn Spool.save_with_reserve(self, lock: io.Lock, manifest: Manifest, held: Int) {
+inline fn Spool.save_with_reserve(
+  self,
+  lock: io.Lock,
+  manifest: Manifest,
+  held: Int,
+  edit bad_files: BadFiles,
+) {
   var part = bytes.encode(manifest).size + spare_bytes
   loop {
-    @give_up_reserve(part)
+    is_freed = @give_up_reserve(part, edit bad_files)
     @save(lock, manifest) catch failure {
-      if failure.reason is not :full or part >= held { fail failure }
-      @keep_reserve(held)  // This fails if the room has been taken.
+      if failure.reason is not :full or not is_freed or part >= held { fail failure }
+      @keep_reserve(held, edit bad_files)  // This fails if the room has been taken.
 
       // The room was there, but wasn't enough. A disk that's out of inodes needs the whole file.
       part *= 2
@@ -208,15 +219,20 @@ fn reserve_for(manifest: Manifest) -> Int {
 // On a full disk, a larger manifest takes its extra room from the reserve. This fails unless what's
 // left would still hold the next one and `spare` bytes, so that the spool can always drain in
 // order.
-fn Spool.reserve_for_growth(self, manifest: Manifest, spare: Int) {
+fn Spool.reserve_for_growth(self, manifest: Manifest, spare: Int, edit bad_files: BadFiles) {
   size = bytes.encode(manifest).size
   growth = size - (io.stat(@manifest_path())?.size else 0)
-  needed = growth + size + spare
-  if @reserve_size() < needed { @keep_reserve(needed) }
+  @keep_reserve(growth + size + spare, edit bad_files)
 }
 
-// Grows the reserve to `size`, or cuts it back to that if it's far larger.
-fn Spool.keep_reserve(self, size: Int) {
+// Makes the reserve whole for this manifest, or cuts it back if it's far larger.
+fn Spool.fit_reserve(self, manifest: Manifest, edit bad_files: BadFiles) {
+  @keep_reserve(reserve_for(manifest), edit bad_files, may_cut: true)
+}
+
+// Grows the reserve to `size`.
+fn Spool.keep_reserve(self, size: Int, edit bad_files: BadFiles, may_cut: Bool = false) {
+  claim if fails { fails io.Error { reason: :full, .. } }
   claim never uses files except [
     files.read,
     io.open_to_write,
@@ -230,24 +246,30 @@ fn Spool.keep_reserve(self, size: Int) {
   claim after io.File.write_at returned _ { io.File.sync called }
   claim after io.File.write_at failed { io.File.sync called }
 
-  held = @reserve_size()
-  if held < size {
-    // It grows in place, so that it keeps as much as fits. A save would lose all of that room on a
-    // full disk, and after a crash would leave it in a hidden file that nothing gives up.
-    file = io.open_to_write(@reserve_path())
-    file.write_at(held, List.filled(size - held, u8(0))) catch failure {
-      file.sync()
-      fail failure
-    }
+  {
+    held = @reserve_size()
+    if held < size {
+      // It grows in place, so that it keeps as much as fits. A save would lose all of that room on
+      // a full disk, and after a crash would leave it in a hidden file that nothing gives up.
+      file = io.open_to_write(@reserve_path())
+      file.write_at(held, List.filled(size - held, u8(0))) catch failure {
+        file.sync()
+        fail failure
+      }
 
-    file.sync()
-  } else if held > 2 * size {
-    io.open_to_write(@reserve_path(), create: false).resize(size)
+      file.sync()
+    } else if may_cut and held > 2 * size {
+      io.open_to_write(@reserve_path(), create: false).resize(size)
+    }
+  } catch failure {
+    pass_over_reserve(failure, edit bad_files)
   }
 }
 
-// Frees that many bytes of the reserve, and removes the file if that's all of it.
-fn Spool.give_up_reserve(self, size: Int) {
+// Frees that many bytes of the reserve, and removes the file if that's all of it. Returns false if
+// the reserve is bad.
+fn Spool.give_up_reserve(self, size: Int, edit bad_files: BadFiles) -> Bool {
+  claim if fails { fails io.Error { reason: :full, .. } }
   claim never uses files except [
     files.read,
     io.open_to_write,
@@ -258,14 +280,27 @@ fn Spool.give_up_reserve(self, size: Int) {
   claim before io.open_to_write(path, _, _) { path == @reserve_path() }
   claim before io.remove(path, _) { path == @reserve_path() }
 
-  rest = @reserve_size() - size
-  if rest > 0 {
-    file = io.open_to_write(@reserve_path(), create: false)
-    file.resize(rest)
-    file.sync()
-  } else {
-    io.remove(@reserve_path())
+  {
+    rest = @reserve_size() - size
+    if rest > 0 {
+      file = io.open_to_write(@reserve_path(), create: false)
+      file.resize(rest)
+      file.sync()
+    } else {
+      io.remove(@reserve_path())
+    }
+  } catch failure {
+    pass_over_reserve(failure, edit bad_files)
+    return false
   }
+
+  true
+}
+
+// The reserve matters only on a full disk, so no other failure in it stops a change.
+fn pass_over_reserve(failure: io.Error, edit bad_files: BadFiles) {
+  if failure.reason is :full { fail failure }
+  _ = bad_files.get_or_insert(:reserve, failure)
 }
 
 fn Spool.reserve_size(self) -> Int { io.stat(@reserve_path())?.size else 0 }
@@ -274,7 +309,7 @@ fn Spool.reserve_path(self) -> Path { "{@folder}/spool.reserve" }
 
 // Deletes the segments that a saved manifest doesn't list. Each was either released, or begun by an
 // append that never finished. Only the lock tells that from one that's still going on.
-fn Spool.sweep(self, _lock: io.Lock, manifest: Manifest, edit undeleted: Undeleted) {
+fn Spool.sweep(self, _lock: io.Lock, manifest: Manifest, edit bad_files: BadFiles) {
   claim before Spool.delete_segment(_, first) {
     every segment in manifest.segments { segment.ids.first != first }
   }
@@ -293,7 +328,7 @@ fn Spool.sweep(self, _lock: io.Lock, manifest: Manifest, edit undeleted: Undelet
     if listed.has(first) { continue }
 
     // A file that stays is never read, and is emptied if a new segment needs its name.
-    @delete_segment(first) catch failure { undeleted[first] = failure }
+    @delete_segment(first) catch failure { bad_files[:undeleted(first)] = failure }
   }
 }
 
@@ -311,7 +346,7 @@ fn Spool.segments_on_disk(self) -> List<Id> {
 
 // Stores all of the payloads or none, and returns their ids once they would survive a power cut.
 // If it fails while saving the manifest, they may have been stored.
-pub fn Spool.append(self, payloads: [[u8]], edit undeleted: Undeleted) -> Span {
+pub fn Spool.append(self, payloads: [[u8]], edit bad_files: BadFiles) -> Span {
   require not payloads.is_empty(), payloads.all(payload => not payload.has('\n'))
   claim if succeeds { Spool.save returned _ }
 
@@ -349,8 +384,8 @@ pub fn Spool.append(self, payloads: [[u8]], edit undeleted: Undeleted) -> Span {
     last Spool.load returned loaded and loaded.is_unused(piece.place)
   }
 
-  @change(edit undeleted, (edit manifest) => {
-    @keep_reserve(reserve_for(manifest))
+  @change(edit bad_files, (edit manifest, edit met) => {
+    @fit_reserve(manifest, edit met)
     @write_records(edit manifest, payloads)
   })
 }
@@ -361,7 +396,7 @@ pub fn Spool.append_numbered(
   self,
   source: Name,
   lines: [Numbered?],
-  edit undeleted: Undeleted,
+  edit bad_files: BadFiles,
 ) -> List<Answer> {
   // Each line is answered by what the source had stored, and by the lines before it.
   claim if succeeds {
@@ -415,18 +450,18 @@ pub fn Spool.append_numbered(
   claim if last sift returned sifted and sifted.fresh.is_empty() { succeeds }
 
   // The records and their numbers are saved in one manifest, so no crash can part them.
-  @change(edit undeleted, (edit manifest) => {
+  @change(edit bad_files, (edit manifest, edit met) => {
     sifted = sift(lines, manifest.numbers_of(source), manifest.last_id)
     if sifted.fresh.is_empty() { fail NothingNew { answers: sifted.answers } }
 
-    @keep_reserve(reserve_for(manifest))
+    @fit_reserve(manifest, edit met)
     _ = @write_records(edit manifest, sifted.fresh.map(record => record.payload))
     manifest.add_numbers(source, sifted.fresh.map(record => record.span()))
 
     // No ack frees the room that numbers take, so they get none of the reserve's spare step.
     // Counting gaps wouldn't do, since a batch can trade gaps in small numbers for as many in large
     // ones.
-    @reserve_for_growth(manifest, reserve_step)
+    @reserve_for_growth(manifest, reserve_step, edit met)
     sifted.answers
   }) catch NothingNew(unchanged) {
     unchanged.answers
