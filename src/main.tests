@@ -1640,6 +1640,19 @@ test "whatever a nearly full disk has accepted, it drains in order" (
   })
 }
 
+test "a failed append doesn't keep the room that the next one needs" with scenarios {
+  with_worn_card(1_048_576, () => {
+    perform("append bus", numbers_to(3000))
+    set_free_bytes(800 * 1024)
+
+    // It's one record, since a pipe would split as many bytes of short ones into batches.
+    expect run_command("append bus", "{"x".repeat(900_000)}\n")
+      == CommandResult { exit_code: 4, stderr: reason_line(1, "the disk is full") }
+    perform("ack bus city {even_ids(1, 1500)}")
+    expect output_of("append bus", "x\n") == "3001\n"
+  })
+}
+
 test "a start-up script can repeat init and add on a full disk" with scenarios {
   with_backlog(() => {
     before = output_of("status bus")
