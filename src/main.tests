@@ -1653,6 +1653,99 @@ test "a failed append doesn't keep the room that the next one needs" with scenar
   })
 }
 
+// The disk has 40,000 bytes free, and the open segment has room for most of that. A source's long
+// name makes the manifest large, and so any copy of it that's left behind.
+fn with_little_room(scene: fn()) {
+  with_worn_card(30_000, () => {
+    perform("append bus --source {"d".repeat(2000)}", "1\ta\n")
+    set_free_bytes(40_000)
+    scene()
+  })
+}
+
+fn large_lines(count: Int) -> Text {
+  List.filled_by(count, i => "{i + 1}\t{"x".repeat(12_000)}\n").join("")
+}
+
+// What may happen between an attempt that stored nothing and the change that needs its room.
+type Interlude = nothing | ack | segment_closed
+
+fn expect_all_the_room(interlude: Interlude) {
+  match interlude {
+    :nothing => {}
+    :ack => perform("ack bus city 1")
+    :segment_closed => {
+      // It's closed while nothing can be cut off it.
+      set_faults([(segment_file(1), :resizes)])
+      perform("append bus", "b\n")
+      set_faults([])
+    }
+  }
+
+  id = if interlude is :segment_closed { 3 } else { 2 }
+  record = "y".repeat(39_500)
+  expect output_of("append bus", "{record}\n") == "{id}\n"
+  power_loss()
+  expect output_of("read bus depot")
+    == "1\ta\n{if id == 3 { "2\tb\n" } else { "" }}{id}\t{record}\n"
+}
+
+test "whatever didn't fit, the room that it took is there for the next change" with scenarios {
+  (arguments, input) = each(
+    (Text("append bus"), large_lines(4)),
+    (Text(append_door), large_lines(4)),
+    ("append bus --source {"e".repeat(160_000)}", large_lines(1)),
+    ("add bus {"e".repeat(220_000)}", Text("")),
+  )
+
+  interlude = each(Interlude.all)
+  with_little_room(() => {
+    expect run_command(arguments, input).exit_code == 4
+    expect_all_the_room(interlude)
+  })
+}
+
+test "wherever an append is stopped, what it didn't store takes no room from the next"
+    with scenarios {
+  set_time_limit(120s)
+  interlude = each(Interlude.all)
+  with_little_room(() => {
+    _ = simulate(() => run_command(append_door, large_lines(3)))
+    if output_of("stored bus door") == "" { expect_all_the_room(interlude) }
+  })
+}
+
+test "a leftover that can't be deleted gives up its room" with scenarios {
+  with_little_room(() => {
+    write_file(segment_file(9), List.filled(200_000, u8('x')))
+    set_free_bytes(0)
+    faults = "error(Fs.remove, 1, failed(other))"
+    expect simulate(replay: faults, () => run_command("append bus", "b\n"))
+      == CommandResult { stdout: "2\n", stderr: undeleted_line(9, io_error) }
+  })
+}
+
+test "a batch that the open segment can't sync needs room for only one copy" with scenarios {
+  with_little_room(() => {
+    set_faults([(segment_file(1), :syncs)])
+    expect output_of("append bus", large_lines(3)) == "2\n3\n4\n"
+  })
+}
+
+test "with no reserve, what's left in any segment is freed for the change that needs it"
+    with scenarios {
+  change = each(Change.all)
+  first = each(1, 5)
+  with_backlog(() => {
+    remove_file(reserve_file)
+    confirmed = read_file_bytes(segment_file(first)) else panic("the backlog has this segment")
+    write_file(segment_file(first), confirmed + List.filled(300_000, u8('x')))
+    set_free_bytes(0)
+    perform(change.arguments, change.input)
+    perform("read bus depot")
+  })
+}
+
 test "a start-up script can repeat init and add on a full disk" with scenarios {
   with_backlog(() => {
     before = output_of("status bus")
