@@ -32,6 +32,8 @@
 14. A bad block withholds only the records that touch it, and at most the next one.
 15. While the disk has room, neither an open segment that can't be written nor a bad reserve stops
     recording, loses a confirmed record or stores one twice.
+16. What a failed or killed `append` didn't store never costs a later change its room, unless the
+    disk refuses to free it.
 
 ## Other rules
 - A record is any bytes but a line feed, and may be empty. A carriage return is part of the record.
@@ -54,8 +56,8 @@
   change tries it again, as does each batch of an `append`, even one that stores nothing.
 - A command names each file that it failed to delete once, on standard error, with the disk's
   reason. It does so even if it's then refused, or its next try works.
-- A new segment that needs such a file's name writes over it. If it can't, that `append` exits with
-  4 and stores none of that batch, as after any failed write.
+- A leftover that can't be deleted is emptied. A new segment that needs its name writes over it. If
+  it can't, that `append` exits with 4 and stores none of that batch, as after any failed write.
 - With no uploaders, everything is kept for the first one that's added.
 - An uploader can't be retired. One that has stopped for good keeps its segments alive until someone
   acknowledges them in its name.
@@ -84,6 +86,8 @@
 - If the reserve fails for any reason but a full disk, a change goes on without it, and is then not
   held back to keep room for an `ack`. The command names it once on standard error, with the disk's
   reason. One that saves nothing doesn't use the reserve, and nor does `init`.
+- What a failed or killed `append` left stays on the disk until the next change. That cuts it off
+  the last segment, and off older ones if it finds the disk full. A cut that fails isn't reported.
 - When the disk is full, `append` fails. Old records are never dropped to make room for new ones.
 - On a full disk, an `ack` uses a part of the reserve and then takes back as much as fits, even if
   it has failed. `append` fails until all of it fits again.

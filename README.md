@@ -157,7 +157,8 @@ an `ack`, or which code the command exits with.
   to the same name saves no manifest, and no other command changes a name.
 - An `append` prints ids only after a durable save of a manifest that lists those records under
   them. Before that save, each record has been written and synced, as a line that reads back, in the
-  segment that lists it. No write or cut starts inside a segment's confirmed bytes.
+  segment that lists it. No write or cut starts inside a segment's confirmed bytes, whichever
+  command makes it.
 - The step that writes a batch fails only if the disk is full or a new segment can't be written.
 - The steps that grow, cut or give up the reserve fail only if the disk is full.
 - The bytes that a save wrote load as the same manifest. That its uploaders and sources come back in
@@ -209,6 +210,8 @@ consistency each time that it's loaded.
 - That a change still does its job beside a file that can't be deleted, and names it once. Drawn
   sets of bad files are compared with the model, for changes and for reads. So are segments that
   can't be written, and bad reserves.
+- That what a failed or killed `append` left is freed for the next change, and that freeing it
+  spares the records which that change has just written.
 - Draining a full disk, which is simulated: with many gaps, after a crash or a disk error, and while
   something keeps filling it. So is the room that sources leave for the next `ack` or `forget`,
   and that a longer name leaves for the next `ack`. REVIEWS.md has a case that doesn't drain.

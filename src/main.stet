@@ -1,5 +1,6 @@
 // The command that drives a spool. README.md describes it.
 import cli
+import file_changes
 import io
 import system
 import tasks
@@ -18,6 +19,8 @@ claim never uses files except [
   Spool.save,
   Spool.write,
   Spool.delete_segment,
+  Spool.cut,
+  file_changes.remove_temps,
   Spool.keep_reserve,
   Spool.give_up_reserve,
 ]
@@ -26,6 +29,11 @@ claim never uses files except [
 claim never uses io.remove except [Spool.delete_segment, Spool.give_up_reserve]
 claim never uses Spool.delete_segment except [Spool.sweep]
 claim never uses Spool.sweep except [Spool.change]
+
+// Freeing what an append left never cuts off a confirmed record.
+claim before Spool.cut(_, place) inside Spool.change {
+  last Spool.load returned loaded and loaded.is_unused(place)
+}
 
 // Only an append writes to segments or lists new records, and only an ack acknowledges any.
 claim never uses Spool.write except [Spool.append, Spool.append_numbered]

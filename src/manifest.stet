@@ -109,11 +109,29 @@ pub fn Manifest.entry_count(self) -> Int {
 // Where a record goes: in the segment that begins with the id `segment`, at the offset `at`.
 pub data Place { segment: Id, at: Size }
 
+pub fn Segment.end(self) -> Place { Place { segment: @ids.first, at: @size } }
+
 // Whether nothing is listed at this place, or after it in the same file.
 pub spec fn Manifest.is_unused(self, place: Place) -> Bool {
   every segment in @segments {
     segment.ids.first != place.segment or segment.size <= place.at
   }
+}
+
+pub proof fn Manifest.ends_are_unused(self) {
+  claim every segment in @segments { @is_unused(segment.end()) }
+
+  segments_are_apart(@segments)
+}
+
+// The type's claim compares only neighbors, so that it's quick to test when a manifest is loaded.
+proof fn segments_are_apart(segments: [Segment]) {
+  require every i in 1..segments.size { segments[i - 1].ids.last < segments[i].ids.first }
+  claim every j in 0..segments.size {
+    every i in 0..j { segments[i].ids.last < segments[j].ids.first }
+  }
+
+  if segments.size > 1 { segments_are_apart(segments[..segments.size - 1]) }
 }
 
 // Gives the next id to a record of `size` bytes. It goes in the open segment if that has room and

@@ -7,10 +7,11 @@ part reading
 
 import bytes
 import crc
+import file_changes
 import io
 import ./batch { Piece, lay_out }
 import ./ids { Id, IdSet, Span, is_among }
-import ./manifest { Manifest, Name, Refusal, Segment, SegmentLimit }
+import ./manifest { Manifest, Name, Place, Refusal, Segment, SegmentLimit }
 import ./numbered { Answer, Numbered, gives_ids, is_sent, sift }
 import ./records
 
@@ -137,7 +138,7 @@ pub fn Spool.forget(self, source: Name, edit bad_files: BadFiles) {
 fn Spool.change<T, E>(
   self,
   edit bad_files: BadFiles,
-  apply: fn(edit Manifest, edit BadFiles) -> T fails E,
+  apply: fn(edit Manifest, edit BadFiles) -> T fails E | io.Error,
 ) -> T {
   // A sweep goes by the manifest that's on the disk, and never by one that's yet to be saved.
   claim before Spool.sweep(manifest: swept) {
@@ -153,20 +154,24 @@ fn Spool.change<T, E>(
   claim after Spool.give_up_reserve failed { Spool.keep_reserve called }
 
   lock = @lock()
-  var manifest = @load()
+  loaded = @load()
 
-  // After a crash, this may free the space that the change needs.
-  @sweep(lock, manifest, edit bad_files)
+  // After a crash or a failed append, this may free the space that the change needs.
+  @sweep(lock, loaded, edit bad_files)
+  proof loaded.ends_are_unused()
+  if loaded.segments.last() is some(segment) { _ = @cut(segment.end()) }
 
-  entries = manifest.entry_count()
-  outcome = apply(edit manifest, edit bad_files)
-  manifest.release_delivered()
-  if manifest.entry_count() > entries { @reserve_for_growth(manifest, spare_bytes, edit bad_files) }
+  var manifest = copy loaded
+  outcome = @prepare(edit manifest, edit bad_files, apply) catch io.Error(failure) {
+    if failure.reason is not :full or not @free_leftovers(lock, loaded) { fail failure }
+    manifest = copy loaded
+    @prepare(edit manifest, edit bad_files, apply)
+  }
 
   held = @reserve_size() catch _ { 0 }  // Each use of the reserve looks again, and names a failure.
   {
     @save(lock, manifest) catch io.Error { reason: :full, .. } {
-      @save_with_reserve(lock, manifest, held, edit bad_files)
+      @save_with_reserve(lock, loaded, manifest, held, edit bad_files)
     }
 
     @sweep(lock, manifest, edit bad_files)
@@ -180,16 +185,32 @@ fn Spool.change<T, E>(
   outcome
 }
 
+// Does all of a change but its save, so none of it has taken effect, and it can be done again.
+inline fn Spool.prepare<T, E>(
+  self,
+  edit manifest: Manifest,
+  edit bad_files: BadFiles,
+  apply: fn(edit Manifest, edit BadFiles) -> T fails E | io.Error,
+) -> T {
+  entries = manifest.entry_count()
+  outcome = apply(edit manifest, edit bad_files)
+  manifest.release_delivered()
+  if manifest.entry_count() > entries { @reserve_for_growth(manifest, spare_bytes, edit bad_files) }
+  outcome
+}
+
 // Saves on a full disk, given the reserve's size. It gives up only what the manifest takes, so if
 // it crashes, or another program takes that room, the rest is still there for the next try.
 inline fn Spool.save_with_reserve(
   self,
   lock: io.Lock,
+  loaded: Manifest,
   manifest: Manifest,
   held: Int,
   edit bad_files: BadFiles,
 ) {
   var part = bytes.encode(manifest).size + spare_bytes
+  if held < part { _ = @free_leftovers(lock, loaded) }
   loop {
     is_freed = @give_up_reserve(part, edit bad_files)
     @save(lock, manifest) catch failure {
@@ -225,7 +246,7 @@ fn Spool.reserve_for_growth(self, manifest: Manifest, spare: Int, edit bad_files
   @keep_reserve(growth + size + spare, edit bad_files)
 }
 
-// Makes the reserve whole for this manifest, or cuts it back if it's far larger.
+// Makes the reserve whole for this manifest, and cuts off any more that a failed change asked for.
 fn Spool.fit_reserve(self, manifest: Manifest, edit bad_files: BadFiles) {
   @keep_reserve(reserve_for(manifest), edit bad_files, may_cut: true)
 }
@@ -258,7 +279,7 @@ fn Spool.keep_reserve(self, size: Int, edit bad_files: BadFiles, may_cut: Bool =
       }
 
       file.sync()
-    } else if may_cut and held > 2 * size {
+    } else if may_cut and held > size {
       io.open_to_write(@reserve_path(), create: false).resize(size)
     }
   } catch failure {
@@ -327,8 +348,43 @@ fn Spool.sweep(self, _lock: io.Lock, manifest: Manifest, edit bad_files: BadFile
   for first in @segments_on_disk() {
     if listed.has(first) { continue }
 
-    // A file that stays is never read, and is emptied if a new segment needs its name.
-    @delete_segment(first) catch failure { bad_files[:undeleted(first)] = failure }
+    // A file that stays is never read, and is written over if a new segment needs its name.
+    @delete_segment(first) catch failure {
+      bad_files[:undeleted(first)] = failure
+
+      // Only an append's leftover is emptied, since a slow read may yet come to a finished one.
+      if first > manifest.last_id { _ = @cut(Place { segment: first, at: 0 }) }
+    }
+  }
+}
+
+// Frees the rarer things that an unfinished change leaves: a draft of the manifest, and bytes in a
+// segment that has since been closed. That takes a look at every file, so it waits for a full disk.
+// Returns whether it freed any.
+fn Spool.free_leftovers(self, _lock: io.Lock, loaded: Manifest) -> Bool {
+  var is_freed = (file_changes.remove_temps(@folder) catch _ { 0 }) > 0
+  for at in 0..loaded.segments.size - 1 {
+    proof loaded.ends_are_unused()
+    if @cut(loaded.segments[at].end()) { is_freed = true }
+  }
+
+  is_freed
+}
+
+// Cuts off what a segment's file has from this place on, and returns whether that freed anything.
+// Those bytes are never read, so if they can't be cut they can wait for a later change.
+fn Spool.cut(self, place: Place) -> Bool {
+  claim never uses files except [files.read, io.open_to_write, io.File.resize]
+  claim before io.open_to_write(path, _, _) { path == @segment_path(place.segment) }
+  claim before io.File.resize(_, size) { size == place.at }
+
+  path = @segment_path(place.segment)
+  {
+    if (io.stat(path)?.size else 0) <= place.at { return false }
+    io.open_to_write(path, create: false).resize(place.at)
+    true
+  } catch _ {
+    false
   }
 }
 
@@ -350,10 +406,8 @@ pub fn Spool.append(self, payloads: [[u8]], edit bad_files: BadFiles) -> Span {
   require not payloads.is_empty(), payloads.all(payload => not payload.has('\n'))
   claim if succeeds { Spool.save returned _ }
 
-  // What it saves lists nothing that a failed write may have left.
-  claim before Spool.save(manifest: saved) {
-    Spool.write called and every Spool.write(_, piece) failed { saved.is_unused(piece.place) }
-  }
+  // It saves only after a try at writing the whole batch has succeeded.
+  claim before Spool.save(_, _, _) { last Spool.write_records returned _ }
 
   // What it saves lists each payload under a new id, which every uploader is waiting for.
   claim before Spool.save(manifest: saved) {
@@ -481,6 +535,16 @@ fn Spool.write_records(self, edit manifest: Manifest, payloads: [[u8]]) -> Span 
   }
 
   claim if succeeds {
+    manifest.last_id == old manifest.last_id + payloads.size
+      and result.first == old manifest.last_id + 1
+      and result.last == manifest.last_id
+      and every id in result.first..=result.last {
+        manifest.holds(id) and manifest.is_new_to_all(id)
+      }
+  }
+
+  // It lists nothing that a failed write may have left.
+  claim if succeeds {
     every Spool.write(_, piece) failed { manifest.is_unused(piece.place) }
   }
 
@@ -514,6 +578,7 @@ fn Spool.write_records(self, edit manifest: Manifest, payloads: [[u8]]) -> Span 
 fn Spool.try_to_extend(self, piece: Piece) -> Bool {
   @write(piece) catch failure {
     if failure.reason is :full { fail failure }
+    _ = @cut(piece.place)  // The new segment may need that room.
     return false
   }
 

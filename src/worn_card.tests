@@ -21,7 +21,11 @@ const card_file = "bus/faults"
 pub fn set_faults(faults: [(Text, Fault)]) { write_file(card_file, bytes.encode(Card { faults })) }
 
 pub fn load_card() -> Card {
-  saved = io.read(card_file) catch _ { panic("the scene begins with set_faults") }
+  saved = io.read(card_file) catch failure {
+    if failure.reason is :missing { panic("the scene begins with set_faults") }
+    return load_card()  // That was one of `simulate`'s faults, which are meant for the program.
+  }
+
   bytes.try_decode<Card>(saved) else panic("set_faults wrote this")
 }
 
