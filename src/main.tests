@@ -1490,6 +1490,29 @@ test "one uploader's gaps don't stop another from draining a full disk" with sce
   })
 }
 
+// What `seq first step last` prints, as the arguments of an ack.
+fn stepped_ids(first: Int, step: Int, last: Int) -> Text {
+  List.filled_by((last - first) / step + 1, i => "{first + step * i}").join(" ")
+}
+
+test "an ack that adds no gap doesn't stop a full disk from draining" with scenarios {
+  with_worn_card(1_048_576, () => {
+    perform("append bus", numbers_to(54_000))
+    perform("ack bus city {stepped_ids(1, 3, 54_000)}")
+    set_free_bytes(0)
+
+    // It would double the manifest, so it has to be refused for the others to fit.
+    before = output_of("status bus")
+    ended = run_command("ack bus city {stepped_ids(2, 3, 54_000)}")
+    after = output_of("status bus")
+    for acknowledgment in ["city 3", "depot 1", "depot 1-54000"] {
+      perform("ack bus {acknowledgment}")
+    }
+
+    expect ended == refusal(4, `"bus/spool.reserve": the disk is full`) and after == before
+  })
+}
+
 test "a full disk still answers repeats and refused lines, and forgets a source" with scenarios {
   with_backlog(() => {
     perform(append_door, "1\tf\n")
