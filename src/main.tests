@@ -1,5 +1,7 @@
 // These tests run the real main on a simulated machine.
+import bytes
 import codec
+import crc
 import sim
 import tasks
 import server/scenarios {
@@ -1660,6 +1662,65 @@ test "whatever a nearly full disk has accepted, it drains in order" (
     }
 
     expect segment_files().is_empty()
+  })
+}
+
+type Spacing = Int where 3 <= it <= 5
+type Offsets = List<Offset> where it.size <= 3
+type Offset = Int where 0 <= it <= 4
+type Parts = Int where 1 <= it <= 4
+
+// Each pass acknowledges one more id in every few, which may add runs, lengthen them or join them.
+test "in whatever order a full disk has accepted acks, it drains in order" (
+  spacing: Spacing,
+  offsets: Offsets,
+  parts: Parts,
+  slack: Room,
+) with scenarios {
+  set_time_limit(120s)
+  first_offset = Offset(each(0..=4))
+  with_worn_card(20_000, () => {
+    perform("append bus", "\n".repeat(24_000))
+    perform("ack bus city {stepped_ids(5, spacing, 24_000)}")
+
+    // The reserve is short, as after earlier failures, so that small changes reach its end.
+    saved = read_file_bytes("bus/spool.manifest") else panic("init saves a manifest")
+    write_file(reserve_file, List.filled(saved.size + slack * 2000, u8(0)))
+    set_free_bytes(0)
+
+    part = 24_000 / parts
+    for offset in [first_offset] + offsets {
+      for at in 0..24_000 by part {
+        before = read_file_bytes("bus/spool.manifest")
+        ended = run_command("ack bus city {stepped_ids(at + offset + 1, spacing, at + part)}")
+        expect ended.exit_code == 0
+          or (ended.exit_code == 4 and read_file_bytes("bus/spool.manifest") == before)
+      }
+    }
+
+    for last in [1, 200, 24_000] {
+      for name in ["depot", "city"] { perform("ack bus {name} 1-{last}") }
+    }
+
+    expect segment_files().is_empty()
+  })
+}
+
+test "however many uploaders a full disk has accepted, each can move its cursor" with scenarios {
+  set_time_limit(120s)
+  with_worn_card(1_048_576, () => {
+    perform("append bus", "\n".repeat(10_001))
+
+    // This is quicker than a command for each.
+    var manifest = main_host().run_function(() => Spool("bus").load())
+    for index in 0..1200 { manifest.add_uploader("{index}") }
+    body = bytes.encode(manifest)
+    write_file("bus/spool.manifest", concat([crc.crc32c(0, body).le_bytes(), body]))
+
+    // Long names now take all the room that they're allowed.
+    set_free_bytes(0)
+    for bits in reverse 0..17 { _ = run_command("add bus {"x".repeat(1 << bits)}") }
+    for index in 0..1200 { perform("ack bus {index} 1-10000") }
   })
 }
 
