@@ -34,6 +34,8 @@
     recording, loses a confirmed record or stores one twice.
 16. What a failed or killed `append` didn't store never costs a later change its room, unless the
     disk refuses to free it.
+17. With a sound reserve and nothing else taking room, no commands leave a full disk unable to drain
+    in order.
 
 ## Other rules
 - A record is any bytes but a line feed, and may be empty. A carriage return is part of the record.
@@ -91,9 +93,10 @@
 - When the disk is full, `append` fails. Old records are never dropped to make room for new ones.
 - On a full disk, an `ack` uses a part of the reserve and then takes back as much as fits, even if
   it has failed. `append` fails until all of it fits again.
-- A change that adds gaps, an uploader or segments fails as on a full disk if it would leave too
-  little room for the next `ack`. An `ack` that adds no gap isn't held back, so an uploader that
-  gets this failure should go back to its oldest records.
+- A change that makes the manifest larger fails as on a full disk if it would leave too little room
+  to drain in order, even if it's an `ack` that adds no gap. One that names only its uploader's
+  oldest waiting records is never held back, so an uploader that gets this failure should go back to
+  those.
 - A batch with a new number, or a `rename` to a name of more bytes, fails as on a full disk unless
   it would leave the reserve with room for the new manifest and 128 KiB more, so the next `ack` can
   even add gaps. A `rename` to a name that's no longer uses the reserve as an `ack` does.

@@ -105,7 +105,8 @@ handled, and at the end `append` names the first one and exits with 1.
   numbers as runs too. Every change takes effect by replacing this file atomically, after the
   records have been synced.
 - `spool.reserve` holds some room, usually 256 KiB, so that acknowledgments can still be saved, and
-  free space, when the disk is full.
+  free space, when the disk is full. An `ack` that's out of order may then exit with 4 and change
+  nothing, but one that names just its uploader's oldest waiting records is never held back.
 
 It needs a file system whose syncs and renames survive a power cut, such as ext4. FAT won't do. The
 reserve is a file of zeros, so it holds no room on one that compresses.
@@ -152,6 +153,8 @@ an `ack`, or which code the command exits with.
 - Only `ack` acknowledges a record that the spool holds, and only `append` lists a new one.
 - An `ack` succeeds only after a durable save of a manifest with just its ids added, and an `add`
   only after one that has the uploader.
+- An `ack` that names only its uploader's oldest waiting records tries its save without first
+  asking for room in the reserve.
 - A `rename` to another name succeeds only after a durable save. What it saves has NEW in OLD's
   place and no OLD, with the same other uploaders, acknowledgments, sources and last id. A `rename`
   to the same name saves no manifest, and no other command changes a name.
@@ -212,6 +215,6 @@ consistency each time that it's loaded.
   can't be written, and bad reserves.
 - That what a failed or killed `append` left is freed for the next change, and that freeing it
   spares the records which that change has just written.
-- Draining a full disk, which is simulated: with many gaps, after a crash or a disk error, and while
-  something keeps filling it. So is the room that sources leave for the next `ack` or `forget`,
-  and that a longer name leaves for the next `ack`. REVIEWS.md has a case that doesn't drain.
+- Draining a full disk, which is simulated: with many gaps or uploaders, after drawn orders of acks,
+  after a crash or a disk error, and while something keeps filling it. So is the room that sources
+  leave for the next `ack` or `forget`, and that a longer name leaves for the next `ack`.

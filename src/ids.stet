@@ -95,9 +95,12 @@ pub fn IdSet.cursor(self) -> Size {
   if @runs.first() is some(run) and run.first == 1 { run.last } else { 0 }
 }
 
-// Counts the gaps between 1 and the largest id in the set.
-pub fn IdSet.gap_count(self) -> Int {
-  if @cursor() > 0 { @runs.size - 1 } else { @runs.size }
+// Whether `earlier` has every id that's ahead of this set's cursor.
+pub fn IdSet.adds_none_ahead_to(self, earlier: IdSet) -> Bool {
+  claim result == every id: Int { not @has(id) or id <= @cursor() or earlier.has(id) }
+
+  proof runs_are_apart(@runs)
+  @runs.all(run => run.first == 1 or earlier.has_all(run))
 }
 
 // Returns the largest id in the set, or 0 if it's empty.

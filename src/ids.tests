@@ -3,10 +3,10 @@ fn span(first: Id, last: Id) -> Span { Span { first, last } }
 test "the cursor waits at a gap, and jumps when it's filled" {
   var set = IdSet.new()
   set.add_all([span(5, 6), span(2, 3)])
-  expect set.cursor() == 0 and set.gap_count() == 2
+  expect set.cursor() == 0
 
   set.add_all([span(1, 1)])
-  expect set.cursor() == 3 and set.gap_count() == 1
+  expect set.cursor() == 3
   expect set.gaps_in(span(1, 8)) == [span(4, 4), span(7, 8)]
 
   set.add_all([span(4, 4)])

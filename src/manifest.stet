@@ -99,11 +99,12 @@ pub fn Manifest.open_segment(self) -> Segment? {
   if segment.ids.last == @last_id { segment } else { none }
 }
 
-// Counts what makes a manifest large, apart from sources: its segments, uploaders and their gaps.
-pub fn Manifest.entry_count(self) -> Int {
-  var count = @segments.size + @uploaders.size
-  for _, acknowledged in @uploaders { count += acknowledged.gap_count() }
-  count
+// Whether it has no record or uploader that `earlier` lacks, and no new acknowledgment that's ahead
+// of a cursor.
+pub fn Manifest.has_only_drained(self, earlier: Manifest) -> Bool {
+  @last_id == earlier.last_id and @uploaders.all((name, acknowledged) => {
+    earlier.uploaders.get(name) is some(before) and acknowledged.adds_none_ahead_to(before)
+  })
 }
 
 // Where a record goes: in the segment that begins with the id `segment`, at the offset `at`.

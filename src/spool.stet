@@ -115,7 +115,22 @@ pub fn Spool.acknowledge(self, name: Name, spans: [Span], edit bad_files: BadFil
       and identical(saved.sources, loaded.sources)
   }
 
+  // One that names only the oldest waiting records is never held back to keep room for others.
+  claim before Spool.keep_reserve(_) {
+    Spool.save called
+      or (last Spool.load returned loaded
+        and loaded.uploaders.get(name) is some(acknowledged)
+        and skips_a_record(spans, acknowledged))
+  }
+
   @change(edit bad_files, (edit manifest, edit _) => manifest.acknowledge(name, spans))
+}
+
+// Whether the spans name a record, but not an older one that's still waiting.
+spec fn skips_a_record(spans: [Span], acknowledged: IdSet) -> Bool {
+  any span in spans {
+    any id in 1..span.last { not acknowledged.has(id) and not is_among(spans, id) }
+  }
 }
 
 // Returns once the source would stay forgotten after a power cut.
@@ -135,7 +150,7 @@ pub fn Spool.forget(self, source: Name, edit bad_files: BadFiles) {
 }
 
 // Every change to an existing spool goes through here.
-fn Spool.change<T, E>(
+fn Spool.change<T: Owned, E>(
   self,
   edit bad_files: BadFiles,
   apply: fn(edit Manifest, edit BadFiles) -> T fails E | io.Error,
@@ -162,10 +177,10 @@ fn Spool.change<T, E>(
   if loaded.segments.last() is some(segment) { _ = @cut(segment.end()) }
 
   var manifest = copy loaded
-  outcome = @prepare(edit manifest, edit bad_files, apply) catch io.Error(failure) {
+  outcome = @prepare(loaded, edit manifest, edit bad_files, apply) catch io.Error(failure) {
     if failure.reason is not :full or not @free_leftovers(lock, loaded) { fail failure }
     manifest = copy loaded
-    @prepare(edit manifest, edit bad_files, apply)
+    @prepare(loaded, edit manifest, edit bad_files, apply)
   }
 
   held = @reserve_size() catch _ { 0 }  // Each use of the reserve looks again, and names a failure.
@@ -181,21 +196,26 @@ fn Spool.change<T, E>(
   }
 
   // The change is saved either way. Without a whole reserve, it's the next append that's refused.
-  @fit_reserve(manifest, edit bad_files) catch io.Error { reason: :full, .. } {}
+  @fit_reserve(manifest, size_of(manifest), edit bad_files) catch io.Error { reason: :full, .. } {}
   outcome
 }
 
 // Does all of a change but its save, so none of it has taken effect, and it can be done again.
 inline fn Spool.prepare<T, E>(
   self,
+  loaded: Manifest,
   edit manifest: Manifest,
   edit bad_files: BadFiles,
   apply: fn(edit Manifest, edit BadFiles) -> T fails E | io.Error,
 ) -> T {
-  entries = manifest.entry_count()
   outcome = apply(edit manifest, edit bad_files)
   manifest.release_delivered()
-  if manifest.entry_count() > entries { @reserve_for_growth(manifest, spare_bytes, edit bad_files) }
+
+  // The room for cursors to move has been set aside already.
+  if not manifest.has_only_drained(loaded) {
+    @reserve_for_growth(manifest, spare_bytes, edit bad_files)
+  }
+
   outcome
 }
 
@@ -209,7 +229,7 @@ inline fn Spool.save_with_reserve(
   held: Int,
   edit bad_files: BadFiles,
 ) {
-  var part = bytes.encode(manifest).size + spare_bytes
+  var part = size_of(manifest) + spare_bytes
   if held < part { _ = @free_leftovers(lock, loaded) }
   loop {
     is_freed = @give_up_reserve(part, edit bad_files)
@@ -231,24 +251,31 @@ const reserve_step = 131_072
 // A file takes more room than its size, since a disk hands out whole blocks.
 const spare_bytes = 16_384
 
-// Only an acknowledgment frees space, and it needs room for a new manifest first. So that a full
-// disk can still drain, a file of zeros holds that room, with at least one step to spare.
-fn reserve_for(manifest: Manifest) -> Int {
-  (bytes.encode(manifest).size + reserve_step).round_up(reserve_step)
+// A cursor is saved as a run such as 1-72057594037927936, with a few bytes around it.
+const cursor_bytes = 24
+
+// Only an acknowledgment frees space, and it needs room for a new manifest first. This is the most
+// that acknowledgments in order can need, after a manifest of this size. Each cursor counts twice,
+// since it grows in both the saved manifest and the next.
+fn room_to_drain(manifest: Manifest, size: Int) -> Int {
+  size + 2 * cursor_bytes * manifest.uploaders.size
 }
 
 // On a full disk, a larger manifest takes its extra room from the reserve. This fails unless what's
-// left would still hold the next one and `spare` bytes, so that the spool can always drain in
-// order.
+// left would still let the spool drain in order, with `spare` bytes over.
 fn Spool.reserve_for_growth(self, manifest: Manifest, spare: Int, edit bad_files: BadFiles) {
-  size = bytes.encode(manifest).size
-  growth = size - (io.stat(@manifest_path())?.size else 0)
-  @keep_reserve(growth + size + spare, edit bad_files)
+  size = size_of(manifest)
+  growth = size - @manifest_size()
+  if growth > 0 {
+    @keep_reserve(growth + room_to_drain(manifest, size) + spare, edit bad_files)
+  }
 }
 
-// Makes the reserve whole for this manifest, and cuts off any more that a failed change asked for.
-fn Spool.fit_reserve(self, manifest: Manifest, edit bad_files: BadFiles) {
-  @keep_reserve(reserve_for(manifest), edit bad_files, may_cut: true)
+// So that a full disk can still drain, a file of zeros holds the room for that, with at least one
+// step to spare. This makes it whole for a manifest of this size, and cuts off any more.
+fn Spool.fit_reserve(self, manifest: Manifest, size: Int, edit bad_files: BadFiles) {
+  whole = (room_to_drain(manifest, size) + reserve_step).round_up(reserve_step)
+  @keep_reserve(whole, edit bad_files, may_cut: true)
 }
 
 // Grows the reserve to `size`.
@@ -439,7 +466,7 @@ pub fn Spool.append(self, payloads: [[u8]], edit bad_files: BadFiles) -> Span {
   }
 
   @change(edit bad_files, (edit manifest, edit met) => {
-    @fit_reserve(manifest, edit met)
+    @fit_reserve(manifest, @manifest_size(), edit met)
     @write_records(edit manifest, payloads)
   })
 }
@@ -508,13 +535,11 @@ pub fn Spool.append_numbered(
     sifted = sift(lines, manifest.numbers_of(source), manifest.last_id)
     if sifted.fresh.is_empty() { fail NothingNew { answers: sifted.answers } }
 
-    @fit_reserve(manifest, edit met)
+    @fit_reserve(manifest, @manifest_size(), edit met)
     _ = @write_records(edit manifest, sifted.fresh.map(record => record.payload))
     manifest.add_numbers(source, sifted.fresh.map(record => record.span()))
 
     // No ack frees the room that numbers take, so they get none of the reserve's spare step.
-    // Counting gaps wouldn't do, since a batch can trade gaps in small numbers for as many in large
-    // ones.
     @reserve_for_growth(manifest, reserve_step, edit met)
     sifted.answers
   }) catch NothingNew(unchanged) {
@@ -642,6 +667,11 @@ fn Spool.lock(self) -> io.Lock {
 }
 
 fn Spool.manifest_path(self) -> Path { "{@folder}/spool.manifest" }
+
+fn Spool.manifest_size(self) -> Int { io.stat(@manifest_path())?.size else 0 }
+
+// Returns the size that its file would have, with the checksum.
+fn size_of(manifest: Manifest) -> Int { 4 + bytes.encode(manifest).size }
 
 // Returns the spool's state, which is on the disk by the time that this returns.
 pub fn Spool.load(self) -> Manifest {
