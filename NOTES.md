@@ -1,11 +1,7 @@
 # Notes
 
 ## Open questions
-- What should `rename` do if NEW is already another uploader? The ticket doesn't say. Replacing or
-  merging that one would lose its acknowledgments or records that it's waiting for, against rules 1,
-  3, 4 and 6. So the rename changes nothing, names NEW on standard error and exits with 1. This
-  means that it can't mend a bus where both names have been added already. That would take a way to
-  retire an uploader.
+None.
 
 ## Rules that must always hold
 1. A segment is deleted only when every uploader has acknowledged every record in it.
