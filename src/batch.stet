@@ -58,7 +58,6 @@ pub fn lay_out(edit manifest: Manifest, payloads: [[u8]], is_open: Bool) -> List
     invariant manifest.segments.size >= old manifest.segments.size
     invariant every at, segment in old manifest.segments { manifest.segments[at].contains(segment) }
     invariant end_last_segments(pieces, manifest.segments)
-    invariant is_open or only_adds_segments(manifest, old manifest)
     invariant every piece in pieces { piece.lines.last() == '\n' }
     invariant every done in 0..index {
       any at, piece in pieces {

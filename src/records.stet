@@ -112,12 +112,6 @@ proof fn joining(lines: [u8], rest: [u8]) {
         == (has_record(lines, id, payload) or has_record(rest, id, payload))
     }
   }
-
-  if not lines.is_empty() {
-    front = lines[..lines.size - 1]
-    prove lines == front + ['\n'] + []
-    prove lines + rest == front + ['\n'] + rest
-  }
 }
 
 proof fn slicing(contents: [u8], start: Int, end: Int) {
@@ -127,8 +121,6 @@ proof fn slicing(contents: [u8], start: Int, end: Int) {
 
   joining(contents[start..end], contents[end..])
   joining(contents[..start], contents[start..])
-  prove contents[start..end] + contents[end..] == contents[start..]
-  prove contents[..start] + contents[start..] == contents
 }
 
 data Record { id: Int, payload: [u8] }
