@@ -286,6 +286,7 @@ fn Spool.keep_reserve(self, size: Int, edit bad_files: BadFiles, may_cut: Bool =
     io.open_to_write,
     io.File.write_at,
     io.File.sync,
+    io.File.close,
     io.File.resize,
   ]
   claim before io.open_to_write(path, _, _) { path == @reserve_path() }
@@ -301,11 +302,11 @@ fn Spool.keep_reserve(self, size: Int, edit bad_files: BadFiles, may_cut: Bool =
       // a full disk, and after a crash would leave it in a hidden file that nothing gives up.
       file = io.open_to_write(@reserve_path())
       file.write_at(held, List.filled(size - held, u8(0))) catch failure {
-        file.sync()
+        sync_last(file)
         fail failure
       }
 
-      file.sync()
+      sync_last(file)
     } else if may_cut and held > size {
       io.open_to_write(@reserve_path(), create: false).resize(size)
     }
@@ -323,6 +324,7 @@ fn Spool.give_up_reserve(self, size: Int, edit bad_files: BadFiles) -> Bool {
     io.open_to_write,
     io.File.resize,
     io.File.sync,
+    io.File.close,
     io.remove,
   ]
   claim before io.open_to_write(path, _, _) { path == @reserve_path() }
@@ -333,7 +335,7 @@ fn Spool.give_up_reserve(self, size: Int, edit bad_files: BadFiles) -> Bool {
     if rest > 0 {
       file = io.open_to_write(@reserve_path(), create: false)
       file.resize(rest)
-      file.sync()
+      sync_last(file)
     } else {
       io.remove(@reserve_path())
     }
@@ -625,7 +627,13 @@ fn Spool.write(self, piece: Piece) {
   claim before io.File.write_at(_, _, _) { not io.File.sync called }
 
   // It changes only that segment's file, and nothing before the place.
-  claim never uses files except [io.open_to_write, io.File.resize, io.File.write_at, io.File.sync]
+  claim never uses files except [
+    io.open_to_write,
+    io.File.resize,
+    io.File.write_at,
+    io.File.sync,
+    io.File.close,
+  ]
   claim before io.open_to_write(path, _, durable) {
     path == @segment_path(piece.place.segment) and durable
   }
@@ -639,7 +647,16 @@ fn Spool.write(self, piece: Piece) {
   // never reach the disk until they've been cut off.
   file.resize(piece.place.at)
   file.write_at(piece.place.at, piece.lines)
-  file.sync()
+  sync_last(file)
+}
+
+// Syncs a file's last changes. If that fails it closes the file, since dropping it would then warn
+// of lost writes, though the caller may carry on without them.
+fn sync_last(take file: io.File) {
+  file.sync() catch failure {
+    file.close() catch _ {}
+    fail failure
+  }
 }
 
 // Returns false if the file has lost its last line feed, which would spoil the next record too, or
