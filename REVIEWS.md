@@ -160,3 +160,7 @@ I saw each of these.
 
 All of this was in the built program. The bad block and the full disks were made by failing its
 system calls. No real power was cut, and no real disk was filled or damaged.
+
+## 2027-01-07, what came of them
+Bugs 1, 3 and 4 are fixed, and neither an unwritable open segment nor a bad reserve stops recording
+now. The owner has settled that the other findings call for no change in that ticket.
