@@ -45,15 +45,15 @@ The exit code is 1 for a refusal, 2 for a wrong command line, 3 for damaged data
 a stream failed, as on a full disk. NOTES.md has the finer rules.
 
 The spool carries on past a bad segment file. If a finished one can't be deleted, `add`, `rename`,
-`append`, `ack` and `forget` name it on standard error and still do their job. If the open one can't be
-written, `append` starts a new one. If one can't be read, `read` prints the other records, names the
-rest as `unreadable records: 3-4`, and exits with 4. A bad block costs only the records that touch
-it, and at most the next one. They stay waiting and may be readable later, so an uploader should
-acknowledge just the ids that it got.
+`append`, `ack` and `forget` name it on standard error and still do their job. If the open one can't
+be written, `append` starts a new one. If one can't be read, `read` prints the other records, names
+the rest as `unreadable records: 3-4`, and exits with 4. A bad block costs only the records that
+touch it, and at most the next one. They stay waiting and may be readable later, so an uploader
+should acknowledge just the ids that it got.
 
-It carries on past a bad `spool.reserve` too, and says `couldn't use "bus/spool.reserve"` on standard
-error. **A disk that fills may then not drain,** so delete whatever has that name, and the next change
-makes a new reserve.
+It carries on past a bad `spool.reserve` too, and says `couldn't use "bus/spool.reserve"` on
+standard error. **A disk that fills may then not drain,** so delete whatever has that name, and the
+next change makes a new reserve.
 
 ## Renaming an uploader
 
