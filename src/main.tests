@@ -144,6 +144,31 @@ test "records are numbered in order, and a full segment is followed by a new one
   })
 }
 
+test "a refused append, init or ack leaves what was stored, and damage is named" with scenarios {
+  scenarios.run(main, autostart: false, () => {
+    perform("init bus --segment-bytes 28")
+    expect run_command("append bus", "a\n\nlonger than one whole segment\nb\tc\nd\nhalf")
+      == CommandResult { exit_code: 1, stdout: "1\n2\n3\n4\n5\n", stderr: unfinished_line }
+    expect run_command("init bus") == refusal(1, "that spool already has 28-byte segments")
+    expect output_of("status bus") == """
+      5 records appended
+      segment 1-2: 25 bytes, kept for the first uploader
+      segment 3: 41 bytes, kept for the first uploader
+      segment 4-5: 28 bytes, kept for the first uploader
+
+      """
+
+    perform("add bus city")
+    expect run_command("ack bus city 2 5-6") == refusal(1, "there's no record 6 yet")
+    write_file(segment_file(3), "torn")
+    expect run_command("read bus city --after 1 --limit 2")
+      == CommandResult { ..refusal(3, "damaged records: 3"), stdout: "2\t\n4\tb\tc\n" }
+
+    write_file("bus/spool.manifest", "not a manifest\n")
+    expect run_command("init bus --segment-bytes 28") == refusal(3, "the manifest is damaged")
+  })
+}
+
 test "a line is confirmed as soon as it's whole, and half of one never is" with scenarios {
   with_spool(() => {
     producer = start_command("append bus")
