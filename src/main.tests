@@ -32,14 +32,23 @@ fn segment_files() -> List<Int> {
   names.filter_map(name => (try name.strip_suffix(".seg")).to_int())
 }
 
-// Runs a scene on a spool in bus/ that has two uploaders. A segment holds two one-letter records.
-fn with_spool(scene: fn()) {
-  scenarios.run(main, autostart: false, () => {
-    perform("init bus --segment-bytes 30")
-    perform("add bus city")
-    perform("add bus depot")
+// Runs a scene on a machine that has the program, but no spool yet.
+fn with_no_spool(scene: fn()) { scenarios.run(main, autostart: false, scene) }
+
+// Runs a scene on an empty spool in bus/. By default, a segment holds two one-letter records.
+fn with_spool(segment_bytes: Int = 30, uploaders: [Text] = city_and_depot, scene: fn()) {
+  with_no_spool(() => {
+    make_spool(segment_bytes, uploaders)
     scene()
   })
+}
+
+const city_and_depot: List<Text> = ["city", "depot"]
+const mebibyte = 1_048_576
+
+fn make_spool(segment_bytes: Int, uploaders: [Text]) {
+  perform("init bus --segment-bytes {segment_bytes}")
+  for name in uploaders { perform("add bus {name}") }
 }
 
 test "init and add are safe to repeat" with scenarios {
@@ -57,7 +66,7 @@ test "init and add are safe to repeat" with scenarios {
 }
 
 test "a new spool has 1 MiB segments, and keeps its records for the first uploader" with scenarios {
-  scenarios.run(main, autostart: false, () => {
+  with_no_spool(() => {
     perform("init bus")
     perform("init bus --segment-bytes 1048576")
     perform("append bus", "a\n")
@@ -100,7 +109,7 @@ test "a damaged manifest is neither believed nor replaced" with scenarios {
 // The program wrote these files before it had sources.
 fn with_older_spool(scene: fn()) {
   saved = "3959014584a525ee813cd793d7181ea102a645fcfa43332d34181c6244636974798109f76243312d32413404"
-  scenarios.run(main, autostart: false, () => {
+  with_no_spool(() => {
     write_file("bus/spool.manifest", codec.from_hex(saved) else panic("that's hex"))
     write_file(segment_file(3), "4ff926fa 3\tcc\nf85e339e 4\tdd\n")
     scene()
@@ -145,8 +154,7 @@ test "records are numbered in order, and a full segment is followed by a new one
 }
 
 test "a refused append, init or ack leaves what was stored, and damage is named" with scenarios {
-  scenarios.run(main, autostart: false, () => {
-    perform("init bus --segment-bytes 28")
+  with_spool(segment_bytes: 28, uploaders: [], () => {
     expect run_command("append bus", "a\n\nlonger than one whole segment\nb\tc\nd\nhalf")
       == CommandResult { exit_code: 1, stdout: "1\n2\n3\n4\n5\n", stderr: unfinished_line }
     expect run_command("init bus") == refusal(1, "that spool already has 28-byte segments")
@@ -339,9 +347,7 @@ fn refused_line(line: Int) -> Text {
 const unfinished_line = "spool: the last line has no line feed, so it wasn't stored\n"
 
 test "each numbered line gets an id, or is a repeat, or is refused" with scenarios {
-  scenarios.run(main, autostart: false, () => {
-    perform("init bus --segment-bytes 30")
-    perform("add bus city")
+  with_spool(uploaders: ["city"], () => {
     expect output_of(append_door, "1\taa\n2\tbb\n2\tXX\n5\tee\n") == "1\n2\nrepeat\n3\n"
     perform("ack bus city 1-2")
     expect run_command(append_door, "001\taa\n3\tc\tc\n0\tzz\n4\n6\t\n7\thalf") == CommandResult {
@@ -481,10 +487,7 @@ test "forgetting frees the numbers of an append that's already running" with sce
 
 test "a renamed uploader keeps its progress and its place, and a source keeps its name"
     with scenarios {
-  scenarios.run(main, autostart: false, () => {
-    perform("init bus --segment-bytes 30")
-    perform("add bus fares")
-    perform("add bus city")
+  with_spool(uploaders: ["fares", "city"], () => {
     expect output_of("append bus --source fares", "1\taa\n2\tbb\n3\tcc\n") == "1\n2\n3\n"
     perform("ack bus fares 1 3")
     expect output_of("rename bus fares revenue") == ""
@@ -581,9 +584,7 @@ test "a read that has begun carries on through a rename" with scenarios {
 
 // The one uploader is waiting for segments 1-2, 3-4 and 5-6.
 fn with_three_segments(scene: fn()) {
-  scenarios.run(main, autostart: false, () => {
-    perform("init bus --segment-bytes 30")
-    perform("add bus city")
+  with_spool(uploaders: ["city"], () => {
     perform("append bus", "aa\nbb\ncc\ndd\nee\nff\n")
     scene()
   })
@@ -787,13 +788,11 @@ fn main_on_worn_card() -> u8 {
   with Disk = load_card() { main() }
 }
 
-// Runs a scene on an empty spool that has two uploaders, where `set_faults` can wear the card.
-fn with_worn_card(segment_bytes: Int, scene: fn()) {
+// This is `with_spool`, on a card that `set_faults` can wear.
+fn with_worn_card(segment_bytes: Int = 30, uploaders: [Text] = city_and_depot, scene: fn()) {
   scenarios.run(main_on_worn_card, autostart: false, () => {
     set_faults([])
-    perform("init bus --segment-bytes {segment_bytes}")
-    perform("add bus city")
-    perform("add bus depot")
+    make_spool(segment_bytes, uploaders)
     scene()
   })
 }
@@ -809,7 +808,7 @@ fn printed_numbers(first: Int, last: Int) -> Text {
 }
 
 test "a bad block withholds just the records that touch it" with scenarios {
-  with_worn_card(1_048_576, () => {
+  with_worn_card(segment_bytes: mebibyte, () => {
     perform("append bus", numbers_to(1000))
     perform("ack bus city 1-1000")
     set_faults([(segment_file(1), :block(1))])
@@ -853,7 +852,7 @@ test "whichever blocks are bad, a read prints each intact record that's clear of
   after: SmallId?,
   limit: SmallId?,
 ) with scenarios {
-  with_worn_card(1_048_576, () => {
+  with_worn_card(segment_bytes: mebibyte, () => {
     var payloads = List<Text>(), ends: List<Int> = [0]
     for index, shape in shapes {
       payloads.push(shape.payload(index + 1, ends[index]))
@@ -897,7 +896,7 @@ test "whichever blocks are bad, a read prints each intact record that's clear of
 test "an open segment that can't be written is followed by a new one" with scenarios {
   fault = each(Fault.writes, Fault.syncs)
   (arguments, input) = each(("append bus", "cc\n"), (append_door, "1\tcc\n"))
-  with_worn_card(1_048_576, () => {
+  with_worn_card(segment_bytes: mebibyte, () => {
     perform("append bus", "aa\nbb\n")
     set_faults([(segment_file(1), fault), (segment_file(3), fault)])
     expect run_command(arguments, input)
@@ -930,7 +929,7 @@ const reserve_file = "bus/spool.reserve"
 fn reserve_line(reason: Str) -> Text { "spool: couldn't use \"{reserve_file}\": {reason}\n" }
 
 test "each change names a folder in place of the reserve, and still does its job" with scenarios {
-  scenarios.run(main, autostart: false, () => {
+  with_no_spool(() => {
     write_file("{reserve_file}/stuck", "x\n")
     perform("init bus --segment-bytes 30")
     for (arguments, input, stdout) in [
@@ -956,7 +955,7 @@ test "each change names a folder in place of the reserve, and still does its job
 }
 
 test "an open pipe names a short reserve that can't be written just once" with scenarios {
-  with_worn_card(1_048_576, () => {
+  with_worn_card(segment_bytes: mebibyte, () => {
     write_file(reserve_file, List.filled(1000, u8(0)))
     set_faults([(reserve_file, :writes)])
     producer = start_command("append bus")
@@ -1029,9 +1028,7 @@ test "on a failing disk too, an append's records are stored all or none" with sc
 }
 
 test "whatever fails, init can be run again" with scenarios {
-  scenarios.run(main, autostart: false, () => check_all_or_nothing("init bus", reads: [
-    "status bus",
-  ]))
+  with_no_spool(() => check_all_or_nothing("init bus", reads: ["status bus"]))
 }
 
 test "a repeated init doesn't undo a change that's made meanwhile" with scenarios {
@@ -1048,7 +1045,7 @@ test "a repeated init doesn't undo a change that's made meanwhile" with scenario
 }
 
 test "of two inits at once with different sizes, only one succeeds" with scenarios {
-  scenarios.run(main, autostart: false, () => {
+  with_no_spool(() => {
     check_concurrent("init bus --segment-bytes 30", "init bus --segment-bytes 40")
   })
 }
@@ -1350,10 +1347,8 @@ test "a crash's leftovers are freed before the change that needs their room" wit
 
 test "a full disk drains even when gaps have made the manifest large" with scenarios {
   set_time_limit(120s)
-  scenarios.run(main, autostart: false, () => {
+  with_spool(segment_bytes: mebibyte, uploaders: ["city"], () => {
     count = 100_000
-    perform("init bus")
-    perform("add bus city")
     perform("append bus", "\n".repeat(count))
     perform("ack bus city {List.filled_by(count / 2, i => "{2 * i + 2}").join(" ")}")
     expect (read_file_bytes("bus/spool.manifest")?.size else 0) > 262_144  // The usual reserve.
@@ -1499,10 +1494,7 @@ fn even_ids(first: Int, count: Int) -> Text {
 
 test "one uploader's gaps don't stop another from draining a full disk" with scenarios {
   set_time_limit(120s)
-  scenarios.run(main, autostart: false, () => {
-    perform("init bus --segment-bytes 60000")
-    perform("add bus city")
-    perform("add bus depot")
+  with_spool(segment_bytes: 60_000, () => {
     perform("append bus", "\n".repeat(100_000))
     perform("ack bus city 1-10000")
     set_free_bytes(0)
@@ -1523,7 +1515,7 @@ fn stepped_ids(first: Int, step: Int, last: Int) -> Text {
 }
 
 test "an ack that adds no gap doesn't stop a full disk from draining" with scenarios {
-  with_worn_card(1_048_576, () => {
+  with_spool(segment_bytes: mebibyte, () => {
     perform("append bus", numbers_to(54_000))
     perform("ack bus city {stepped_ids(1, 3, 54_000)}")
     set_free_bytes(0)
@@ -1573,9 +1565,7 @@ test "a new source or its gaps leave room for the next ack, even one that adds g
   set_time_limit(120s)
   (name, lines) = each(("d".repeat(150_000), Text("1\t\n")), (Text("door"), gapped_lines(0, 9000)))
   free = each(0..=20) * 20_000
-  scenarios.run(main, autostart: false, () => {
-    perform("init bus")
-    perform("add bus city")
+  with_spool(segment_bytes: mebibyte, uploaders: ["city"], () => {
     perform("append bus", "\n".repeat(2000))
     set_free_bytes(free)
     appended = run_command("append bus --source {name}", lines)
@@ -1592,9 +1582,7 @@ test "a longer name leaves room for the next ack, even one that adds gaps" with 
   set_time_limit(120s)
   size = each(5, 60_000, 122_000, 150_000, 300_000)
   free = each(0, 100_000, 200_000, 1_000_000)
-  scenarios.run(main, autostart: false, () => {
-    perform("init bus")
-    perform("add bus city")
+  with_spool(segment_bytes: mebibyte, uploaders: ["city"], () => {
     perform("append bus", "\n".repeat(2000))
     set_free_bytes(free)
     longer = "c".repeat(size)
@@ -1642,9 +1630,7 @@ test "whatever a nearly full disk has accepted, it drains in order" (
   free: Room?,
 ) with scenarios {
   set_time_limit(120s)
-  scenarios.run(main, autostart: false, () => {
-    perform("init bus --segment-bytes 20000")
-    perform("add bus city")
+  with_spool(segment_bytes: 20_000, uploaders: ["city"], () => {
     perform("append bus", "\n".repeat(15_000))
     write_file("bus/spool.reserve", List.filled(reserve * 2000, u8(0)))
     set_free_bytes((free else 0) * 10_000)
@@ -1704,7 +1690,7 @@ test "in whatever order a full disk has accepted acks, it drains in order" (
 ) with scenarios {
   set_time_limit(120s)
   first_offset = Offset(each(0..=4))
-  with_worn_card(20_000, () => {
+  with_spool(segment_bytes: 20_000, () => {
     perform("append bus", "\n".repeat(24_000))
     perform("ack bus city {stepped_ids(5, spacing, 24_000)}")
 
@@ -1733,7 +1719,7 @@ test "in whatever order a full disk has accepted acks, it drains in order" (
 
 test "however many uploaders a full disk has accepted, each can move its cursor" with scenarios {
   set_time_limit(120s)
-  with_worn_card(1_048_576, () => {
+  with_spool(segment_bytes: mebibyte, () => {
     perform("append bus", "\n".repeat(10_001))
 
     // This is quicker than a command for each.
@@ -1750,7 +1736,7 @@ test "however many uploaders a full disk has accepted, each can move its cursor"
 }
 
 test "a failed append doesn't keep the room that the next one needs" with scenarios {
-  with_worn_card(1_048_576, () => {
+  with_spool(segment_bytes: mebibyte, () => {
     perform("append bus", numbers_to(3000))
     set_free_bytes(800 * 1024)
 
@@ -1765,7 +1751,7 @@ test "a failed append doesn't keep the room that the next one needs" with scenar
 // The disk has 40,000 bytes free, and the open segment has room for most of that. A source's long
 // name makes the manifest large, and so any copy of it that's left behind.
 fn with_little_room(scene: fn()) {
-  with_worn_card(30_000, () => {
+  with_worn_card(segment_bytes: 30_000, () => {
     perform("append bus --source {"d".repeat(2000)}", "1\ta\n")
     set_free_bytes(40_000)
     scene()
@@ -2071,8 +2057,7 @@ fn check_step(edit model: Model, step: Step, bad: [Int] = [], fault: Fault? = no
 
 test "the command agrees with a simple model" (steps: Steps) with scenarios {
   set_time_limit(120s)
-  scenarios.run(main, autostart: false, () => {
-    perform("init bus --segment-bytes 30")
+  with_spool(uploaders: [], () => {
     var model = Model {}
     for step in steps { check_step(edit model, step) }
   })
@@ -2083,8 +2068,7 @@ type WornSteps = List<(Step, FewIds)> where it.size <= 10
 
 test "whichever files go bad, the command agrees with the model" (steps: WornSteps) with scenarios {
   set_time_limit(120s)
-  scenarios.run(main, autostart: false, () => {
-    perform("init bus --segment-bytes 30")
+  with_spool(uploaders: [], () => {
     var model = Model {}
     for step in [Step.add(:city), :append(3), :append(3), :append(1)] {
       check_step(edit model, step)
@@ -2101,9 +2085,7 @@ type WriteFault = Fault where it is not :block(_)
 test "whichever files can't be written, the command agrees with the model" (steps: FaultySteps)
     with scenarios {
   set_time_limit(120s)
-  scenarios.run(main_on_worn_card, autostart: false, () => {
-    set_faults([])
-    perform("init bus --segment-bytes 30")
+  with_worn_card(uploaders: [], () => {
     var model = Model {}
     for step in [Step.add(:city), :append(1)] { check_step(edit model, step) }
     for (step, fault, is_bad) in steps {
@@ -2145,9 +2127,7 @@ test "whatever is wrong with the reserve, the command agrees with the model" (
   steps: StepsWithReserves,
 ) with scenarios {
   set_time_limit(120s)
-  scenarios.run(main_on_worn_card, autostart: false, () => {
-    set_faults([])
-    perform("init bus --segment-bytes 30")
+  with_worn_card(uploaders: [], () => {
     var model = Model {}
     for step in [Step.add(:city), :append(3)] { check_step(edit model, step) }
     for (step, reserve) in steps {
