@@ -24,6 +24,15 @@ fn refusal(exit_code: Int, message: Str) -> CommandResult {
   CommandResult { exit_code, stderr: "spool: {message}\n" }
 }
 
+// How a command ends if this file stops it.
+fn file_failure(file: Str, reason: Str) -> CommandResult { refusal(4, "\"{file}\": {reason}") }
+
+const io_error = "the system reported an error"
+const disk_full = "the disk is full"
+
+const manifest_file = "bus/spool.manifest"
+const reserve_file = "bus/spool.reserve"
+
 fn segment_file(first: Int) -> Text { "bus/{first.zero_pad(17)}.seg" }
 
 // Returns the first id of each segment file that exists.
@@ -93,12 +102,12 @@ test "a wrong folder, name or size is refused" with scenarios {
 
 test "a damaged manifest is neither believed nor replaced" with scenarios {
   with_spool(() => {
-    saved = read_file_bytes("bus/spool.manifest") else panic("init saves a manifest")
+    saved = read_file_bytes(manifest_file) else panic("init saves a manifest")
     for at in 0..saved.size {
       var changed = copy saved
       changed[at] ^= 1
       for damaged in [changed, copy saved[..at]] {
-        write_file("bus/spool.manifest", damaged)
+        write_file(manifest_file, damaged)
         expect run_command("status bus") == refusal(3, "the manifest is damaged")
         expect run_command("init bus") == refusal(3, "the manifest is damaged")
       }
@@ -110,7 +119,7 @@ test "a damaged manifest is neither believed nor replaced" with scenarios {
 fn with_older_spool(scene: fn()) {
   saved = "3959014584a525ee813cd793d7181ea102a645fcfa43332d34181c6244636974798109f76243312d32413404"
   with_no_spool(() => {
-    write_file("bus/spool.manifest", codec.from_hex(saved) else panic("that's hex"))
+    write_file(manifest_file, codec.from_hex(saved) else panic("that's hex"))
     write_file(segment_file(3), "4ff926fa 3\tcc\nf85e339e 4\tdd\n")
     scene()
   })
@@ -131,7 +140,7 @@ test "a spool from before sources opens intact, and has none" with scenarios {
 test "init doesn't disown the segments of a lost manifest" with scenarios {
   with_spool(() => {
     perform("append bus", "a\n")
-    remove_file("bus/spool.manifest")
+    remove_file(manifest_file)
     expect run_command("init bus") == refusal(3, "that folder has segments but no manifest")
   })
 }
@@ -172,7 +181,7 @@ test "a refused append, init or ack leaves what was stored, and damage is named"
     expect run_command("read bus city --after 1 --limit 2")
       == CommandResult { ..refusal(3, "damaged records: 3"), stdout: "2\t\n4\tb\tc\n" }
 
-    write_file("bus/spool.manifest", "not a manifest\n")
+    write_file(manifest_file, "not a manifest\n")
     expect run_command("init bus --segment-bytes 28") == refusal(3, "the manifest is damaged")
   })
 }
@@ -189,7 +198,7 @@ test "a line is confirmed as soon as it's whole, and half of one never is" with 
     producer.close_input()
     expect producer.wait_for_exit(1s) == 1
     expect producer.stdout() == "1\n3\n"
-    expect producer.stderr() == "spool: the last line has no line feed, so it wasn't stored\n"
+    expect producer.stderr() == unfinished_line
     expect output_of("status bus").starts_with("3 records")
   })
 }
@@ -533,11 +542,11 @@ test "a rename from an unknown name, to a taken one or to the same one changes n
     with scenarios {
   with_backlog(() => {
     if each(false, true) {
-      remove_file("bus/spool.reserve")
+      remove_file(reserve_file)
       set_free_bytes(0)
     }
 
-    before = read_file_bytes("bus/spool.manifest")
+    before = read_file_bytes(manifest_file)
     for name in ["yard", "city", "door"] {
       expect run_command("rename bus door {name}") == refusal(1, "there's no uploader named door")
     }
@@ -545,7 +554,7 @@ test "a rename from an unknown name, to a taken one or to the same one changes n
     expect run_command("rename bus city depot")
       == refusal(1, "there's already an uploader named depot")
     expect output_of("rename bus city city") == ""
-    expect read_file_bytes("bus/spool.manifest") == before and segment_files() == [1, 3, 5]
+    expect read_file_bytes(manifest_file) == before and segment_files() == [1, 3, 5]
   })
 }
 
@@ -599,7 +608,7 @@ fn set_bad_files(bad: [Int]) {
 }
 
 fn reason_line(first: Int, reason: Str = "access is denied") -> Text {
-  "spool: \"{segment_file(first)}\": {reason}\n"
+  file_failure(segment_file(first), reason).stderr
 }
 
 fn undeleted_line(first: Int, reason: Str = "the folder isn't empty") -> Text {
@@ -610,7 +619,7 @@ test "an I/O error in deleting a segment doesn't fail the ack that released it" 
   with_three_segments(() => {
     faults = "error(Fs.remove, 1, failed(other))"
     expect simulate(replay: faults, () => run_command("ack bus city 3-6"))
-      == CommandResult { stderr: undeleted_line(3, "the system reported an error") }
+      == CommandResult { stderr: undeleted_line(3, io_error) }
     expect segment_files() == [1, 3]
     expect output_of("read bus city") == "1\taa\n2\tbb\n"
 
@@ -690,7 +699,7 @@ test "a leftover that can't be deleted is written over, and its records stay out
     write_file(segment_file(7), records.encode(7, "xx") + records.encode(8, "yy"))
     faults = "error(Fs.remove, 1, failed(other))"
     expect simulate(replay: faults, () => run_command("append bus", "gg\n"))
-      == CommandResult { stdout: "7\n", stderr: undeleted_line(7, "the system reported an error") }
+      == CommandResult { stdout: "7\n", stderr: undeleted_line(7, io_error) }
 
     power_loss()
     expect output_of("read bus city --after 6") == "7\tgg\n"
@@ -733,7 +742,7 @@ test "a read passes over a segment that gives an I/O error, until it can be read
     expect simulate(replay: faults, () => run_command("read bus city")) == CommandResult {
       exit_code: 4,
       stdout: "1\taa\n2\tbb\n5\tee\n6\tff\n",
-      stderr: reason_line(3, "the system reported an error") + "spool: unreadable records: 3-4\n",
+      stderr: reason_line(3, io_error) + "spool: unreadable records: 3-4\n",
     }
 
     expect output_of("read bus city") == "1\taa\n2\tbb\n3\tcc\n4\tdd\n5\tee\n6\tff\n"
@@ -778,7 +787,7 @@ test "an unreadable manifest stops a read at once" with scenarios {
     remove_file(segment_file(3))  // This makes it load the manifest a second time.
     (load, stdout) = each((1, ""), (2, "1\taa\n2\tbb\n"))
     faults = "error(Fs.read, {load}, failed(other))"
-    stopped = refusal(4, `"bus/spool.manifest": the system reported an error`)
+    stopped = file_failure(manifest_file, io_error)
     expect simulate(replay: faults, () => run_command("read bus city"))
       == CommandResult { ..stopped, stdout }
   })
@@ -796,8 +805,6 @@ fn with_worn_card(segment_bytes: Int = 30, uploaders: [Text] = city_and_depot, s
     scene()
   })
 }
-
-const io_error = "the system reported an error"
 
 // What `seq count` prints.
 fn numbers_to(count: Int) -> Text { List.filled_by(count, i => "{i + 1}\n").join("") }
@@ -899,8 +906,7 @@ test "an open segment that can't be written is followed by a new one" with scena
   with_worn_card(segment_bytes: mebibyte, () => {
     perform("append bus", "aa\nbb\n")
     set_faults([(segment_file(1), fault), (segment_file(3), fault)])
-    expect run_command(arguments, input)
-      == CommandResult { exit_code: 4, stderr: reason_line(3, io_error) }
+    expect run_command(arguments, input) == file_failure(segment_file(3), io_error)
 
     set_faults([(segment_file(1), fault)])
     expect output_of(arguments, input) == "3\n"
@@ -919,12 +925,10 @@ test "a full disk isn't taken for a segment that can't be written" with scenario
     perform("append bus", "a\n")
     faults = "error(Disk.write_at, 1, failed(full))"
     expect simulate(replay: faults, () => run_command("append bus", "b\n"))
-      == CommandResult { exit_code: 4, stderr: reason_line(1, "the disk is full") }
+      == file_failure(segment_file(1), disk_full)
     expect segment_files() == [1]
   })
 }
-
-const reserve_file = "bus/spool.reserve"
 
 fn reserve_line(reason: Str) -> Text { "spool: couldn't use \"{reserve_file}\": {reason}\n" }
 
@@ -978,7 +982,7 @@ test "a full disk with a bad reserve names both, and changes nothing" with scena
     set_free_bytes(0)
     ended = run_command("ack bus depot 1")
     expect ended.exit_code == 4 and ended.stderr.count(reserve_file) == 1
-    expect ended.stderr.ends_with("spool: \"bus/spool.manifest\": the disk is full\n")
+    expect ended.stderr.ends_with(file_failure(manifest_file, disk_full).stderr)
     expect output_of("status bus") == before
   })
 }
@@ -1285,7 +1289,12 @@ fn set_free_bytes(size: Int) {
   main_host().edit_disk(disk => { disk.free_bytes = size })
 }
 
-fn reserve_size() -> Int { read_file_bytes("bus/spool.reserve")?.size else 0 }
+fn reserve_size() -> Int { read_file_bytes(reserve_file)?.size else 0 }
+
+// What `seq first step last` prints, as the arguments of an ack.
+fn stepped_ids(first: Int, step: Int, last: Int) -> Text {
+  List.filled_by((last - first) / step + 1, i => "{first + step * i}").join(" ")
+}
 
 test "a disk that something else has filled refuses records, but still drains" with scenarios {
   with_backlog(() => {
@@ -1324,7 +1333,7 @@ test "appends can't take the room that acknowledgments need" with scenarios {
 
 test "an append waits for the whole reserve, even if its record would fit" with scenarios {
   with_backlog(() => {
-    remove_file("bus/spool.reserve")
+    remove_file(reserve_file)
     set_free_bytes(100_000)
     refused = run_command("append bus", input: "f\n")
     expect refused.exit_code == 4 and refused.stdout == ""
@@ -1337,7 +1346,7 @@ test "an append waits for the whole reserve, even if its record would fit" with 
 test "a crash's leftovers are freed before the change that needs their room" with scenarios {
   change = each(Change.all)
   with_backlog(() => {
-    remove_file("bus/spool.reserve")
+    remove_file(reserve_file)
     write_file(segment_file(99), List.filled(300_000, u8('x')))
     set_free_bytes(0)
     perform(change.arguments, change.input)
@@ -1350,8 +1359,8 @@ test "a full disk drains even when gaps have made the manifest large" with scena
   with_spool(segment_bytes: mebibyte, uploaders: ["city"], () => {
     count = 100_000
     perform("append bus", "\n".repeat(count))
-    perform("ack bus city {List.filled_by(count / 2, i => "{2 * i + 2}").join(" ")}")
-    expect (read_file_bytes("bus/spool.manifest")?.size else 0) > 262_144  // The usual reserve.
+    perform("ack bus city {stepped_ids(2, 2, count)}")
+    expect (read_file_bytes(manifest_file)?.size else 0) > 262_144  // The usual reserve.
 
     set_free_bytes(0)
     perform("ack bus city 3")
@@ -1362,9 +1371,9 @@ test "a full disk drains even when gaps have made the manifest large" with scena
 
 test "a reserve that a larger manifest needed is given back" with scenarios {
   with_backlog(() => {
-    write_file("bus/spool.reserve", List.filled(1_000_000, u8(0)))
+    write_file(reserve_file, List.filled(1_000_000, u8(0)))
     perform("ack bus depot 1")
-    expect read_file_bytes("bus/spool.reserve")?.size == 262_144
+    expect reserve_size() == 262_144
   })
 }
 
@@ -1397,7 +1406,7 @@ test "an acknowledgment that fails on a full disk doesn't give the reserve away"
     set_free_bytes(0)
     faults = "error(Disk.write_at, 2, failed(other))"  // The first write finds the disk full.
     failed = simulate(replay: faults, () => run_command("ack bus depot 1"))
-    expect failed == refusal(4, `"bus/spool.manifest": the system reported an error`)
+    expect failed == file_failure(manifest_file, io_error)
     expect reserve_size() == 262_144
 
     set_free_bytes(0)
@@ -1487,11 +1496,6 @@ test "if a part of the reserve isn't enough, an acknowledgment uses more" with s
   })
 }
 
-// The ids of every other record, from twice `first` on, as the arguments of an ack.
-fn even_ids(first: Int, count: Int) -> Text {
-  List.filled_by(count, i => "{2 * (first + i)}").join(" ")
-}
-
 test "one uploader's gaps don't stop another from draining a full disk" with scenarios {
   set_time_limit(120s)
   with_spool(segment_bytes: 60_000, () => {
@@ -1499,19 +1503,17 @@ test "one uploader's gaps don't stop another from draining a full disk" with sce
     perform("ack bus city 1-10000")
     set_free_bytes(0)
 
-    var next = 5001
-    while run_command("ack bus city {even_ids(next, 1000)}").exit_code == 0 { next += 1000 }
-    expect 20_000 < next < 40_000  // It was the disk that stopped it, and not too soon.
+    var last = 10_000
+    while run_command("ack bus city {stepped_ids(last + 2, 2, last + 2000)}").exit_code == 0 {
+      last += 2000
+    }
+
+    expect 40_000 <= last <= 78_000  // It was the disk that stopped it, and not too soon.
 
     perform("ack bus depot 1-100000")
     expect not segment_files().has(1)
     perform("ack bus city 10001")
   })
-}
-
-// What `seq first step last` prints, as the arguments of an ack.
-fn stepped_ids(first: Int, step: Int, last: Int) -> Text {
-  List.filled_by((last - first) / step + 1, i => "{first + step * i}").join(" ")
 }
 
 test "an ack that adds no gap doesn't stop a full disk from draining" with scenarios {
@@ -1528,7 +1530,7 @@ test "an ack that adds no gap doesn't stop a full disk from draining" with scena
       perform("ack bus {acknowledgment}")
     }
 
-    expect ended == refusal(4, `"bus/spool.reserve": the disk is full`) and after == before
+    expect ended == file_failure(reserve_file, disk_full) and after == before
   })
 }
 
@@ -1536,7 +1538,7 @@ test "a full disk still answers repeats and refused lines, and forgets a source"
   with_backlog(() => {
     perform(append_door, "1\tf\n")
     reserve = each(262_144, 20_000, 0)
-    write_file("bus/spool.reserve", List.filled(reserve, u8(0)))
+    write_file(reserve_file, List.filled(reserve, u8(0)))
     set_free_bytes(0)
     expect output_of(append_door, "1\tf\n") == "repeat\n"
     expect run_command(append_door, "1\tf\nx\n")
@@ -1572,7 +1574,7 @@ test "a new source or its gaps leave room for the next ack, even one that adds g
     if free == 400_000 { expect appended.exit_code == 0 }
 
     set_free_bytes(0)
-    perform("ack bus city {even_ids(1, 1000)}")
+    perform("ack bus city {stepped_ids(2, 2, 2000)}")
     set_free_bytes(0)
     perform("forget bus {name}")
   })
@@ -1591,7 +1593,7 @@ test "a longer name leaves room for the next ack, even one that adds gaps" with 
     if size <= 60_000 or free == 1_000_000 { expect exit_code == 0 }
 
     set_free_bytes(0)
-    perform("ack bus {if exit_code == 0 { longer } else { "city" }} {even_ids(1, 1000)}")
+    perform("ack bus {if exit_code == 0 { longer } else { "city" }} {stepped_ids(2, 2, 2000)}")
   })
 }
 
@@ -1599,7 +1601,7 @@ test "a full disk with little reserve refuses just a name of more bytes" with sc
   with_backlog(() => {
     (name, exit_code) = each(("c", 0), ("town", 0), ("towns", 4), ("cité", 4))
     before = output_of("status bus")
-    write_file("bus/spool.reserve", List.filled(2000, u8(0)))
+    write_file(reserve_file, List.filled(2000, u8(0)))
     set_free_bytes(0)
     expect run_command("rename bus city {name}").exit_code == exit_code
     expect output_of("status bus")
@@ -1632,16 +1634,15 @@ test "whatever a nearly full disk has accepted, it drains in order" (
   set_time_limit(120s)
   with_spool(segment_bytes: 20_000, uploaders: ["city"], () => {
     perform("append bus", "\n".repeat(15_000))
-    write_file("bus/spool.reserve", List.filled(reserve * 2000, u8(0)))
+    write_file(reserve_file, List.filled(reserve * 2000, u8(0)))
     set_free_bytes((free else 0) * 10_000)
 
-    var next = 1, last_id = 15_000, names: List<Text> = ["city"]
+    var last_acked = 0, last_id = 15_000, names: List<Text> = ["city"]
     for index, growth in growths {
       match growth {
         :gaps(amount) => {
-          if run_command("ack bus {names[0]} {even_ids(next, amount * 100)}").exit_code == 0 {
-            next += amount * 100
-          }
+          ids = stepped_ids(last_acked + 2, 2, last_acked + amount * 200)
+          if run_command("ack bus {names[0]} {ids}").exit_code == 0 { last_acked += amount * 200 }
         }
         :uploader(amount) => {
           name = "{index}".repeat(amount * amount * 1000)
@@ -1695,17 +1696,17 @@ test "in whatever order a full disk has accepted acks, it drains in order" (
     perform("ack bus city {stepped_ids(5, spacing, 24_000)}")
 
     // The reserve is short, as after earlier failures, so that small changes reach its end.
-    saved = read_file_bytes("bus/spool.manifest") else panic("init saves a manifest")
+    saved = read_file_bytes(manifest_file) else panic("init saves a manifest")
     write_file(reserve_file, List.filled(saved.size + slack * 2000, u8(0)))
     set_free_bytes(0)
 
     part = 24_000 / parts
     for offset in [first_offset] + offsets {
       for at in 0..24_000 by part {
-        before = read_file_bytes("bus/spool.manifest")
+        before = read_file_bytes(manifest_file)
         ended = run_command("ack bus city {stepped_ids(at + offset + 1, spacing, at + part)}")
         expect ended.exit_code == 0
-          or (ended.exit_code == 4 and read_file_bytes("bus/spool.manifest") == before)
+          or (ended.exit_code == 4 and read_file_bytes(manifest_file) == before)
       }
     }
 
@@ -1726,7 +1727,7 @@ test "however many uploaders a full disk has accepted, each can move its cursor"
     var manifest = main_host().run_function(() => Spool("bus").load())
     for index in 0..1200 { manifest.add_uploader("{index}") }
     body = bytes.encode(manifest)
-    write_file("bus/spool.manifest", concat([crc.crc32c(0, body).le_bytes(), body]))
+    write_file(manifest_file, concat([crc.crc32c(0, body).le_bytes(), body]))
 
     // Long names now take all the room that they're allowed.
     set_free_bytes(0)
@@ -1742,8 +1743,8 @@ test "a failed append doesn't keep the room that the next one needs" with scenar
 
     // It's one record, since a pipe would split as many bytes of short ones into batches.
     expect run_command("append bus", "{"x".repeat(900_000)}\n")
-      == CommandResult { exit_code: 4, stderr: reason_line(1, "the disk is full") }
-    perform("ack bus city {even_ids(1, 1500)}")
+      == file_failure(segment_file(1), disk_full)
+    perform("ack bus city {stepped_ids(2, 2, 3000)}")
     expect output_of("append bus", "x\n") == "3001\n"
   })
 }
