@@ -9,7 +9,7 @@ import server/scenarios {
   read_file, read_file_bytes, remove_file, run_command, start_command, wait, write_file,
 }
 import ./records
-import ./worn_card { Fault, load_card, set_faults }
+import ./worn_card { Fault, load_card, set_card_faults }
 
 // Runs a command that has to succeed, and returns its output.
 fn output_of(arguments: Str, input: [u8] = []) -> Text {
@@ -282,7 +282,7 @@ test "damage to the open segment doesn't stop or spoil the next record" with sce
 test "an open segment that can't be read doesn't stop the next record" with scenarios {
   with_spool(() => {
     perform("append bus", "a\n")
-    main_host().edit_disk(disk => { disk.denied = [segment_file(1)] })
+    set_denied_files([segment_file(1)])
     expect output_of("append bus", "b\n") == "2\n"
 
     // A failure may pass, so a read doesn't call the record damaged.
@@ -293,7 +293,7 @@ test "an open segment that can't be read doesn't stop the next record" with scen
     }
 
     expect output_of("read bus city --after 1") == "2\tb\n"
-    main_host().edit_disk(disk => { disk.denied = [] })
+    set_denied_files([])
     expect output_of("read bus city") == "1\ta\n2\tb\n"
   })
 }
@@ -599,12 +599,16 @@ fn with_three_segments(scene: fn()) {
   })
 }
 
-// Puts a folder under a segment's name, which then can't be deleted, read or written.
-fn block_name(first: Int) { write_file("{segment_file(first)}/stuck", "x\n") }
+// Puts a folder with a file inside under this name, which then can't be deleted, read or written.
+fn put_folder_at(path: Str) { write_file("{path}/stuck", "x\n") }
 
-// Just these segment files now can't be deleted, read or written.
-fn set_bad_files(bad: [Int]) {
-  main_host().edit_disk(disk => { disk.denied = bad.map(segment_file) })
+// The folder stays, but can now be deleted.
+fn empty_folder_at(path: Str) { remove_file("{path}/stuck") }
+
+// From now on, access is denied to just these files. They stay as they are, but can't be deleted,
+// read or written.
+fn set_denied_files(paths: [Text]) {
+  main_host().edit_disk(disk => { disk.denied = copy paths })
 }
 
 fn reason_line(first: Int, reason: Str = "access is denied") -> Text {
@@ -631,7 +635,7 @@ test "an I/O error in deleting a segment doesn't fail the ack that released it" 
 test "each change names a file that it can't delete, and still does its job" with scenarios {
   with_three_segments(() => {
     perform("ack bus city 1-2")
-    block_name(1)
+    put_folder_at(segment_file(1))
     warned = CommandResult { stderr: undeleted_line(1) }
     expect run_command("append bus", "gg\n") == CommandResult { ..warned, stdout: "7\n" }
     expect run_command("ack bus city 3-4 7") == warned
@@ -656,7 +660,7 @@ test "each change names a file that it can't delete, and still does its job" wit
 
 test "so do a numbered append, even of repeats alone, a forget and a rename" with scenarios {
   with_three_segments(() => {
-    block_name(98)
+    put_folder_at(segment_file(98))
     for (arguments, input, stdout) in [
       (append_door, "1\tgg\n", "7\n"),
       (append_door, "1\tgg\n", "repeat\n"),
@@ -675,16 +679,16 @@ test "so do a numbered append, even of repeats alone, a forget and a rename" wit
 
 test "an open pipe names each such file once, and keeps trying to delete it" with scenarios {
   with_three_segments(() => {
-    block_name(98)
+    put_folder_at(segment_file(98))
     producer = start_command("append bus")
     producer.type_text("gg\n")
     expect becomes_true(1s, () => producer.stderr() == undeleted_line(98))
 
-    block_name(99)
+    put_folder_at(segment_file(99))
     producer.type_text("hh\n")
     expect becomes_true(1s, () => producer.stdout() == "7\n8\n")
 
-    remove_file("{segment_file(98)}/stuck")
+    empty_folder_at(segment_file(98))
     producer.type_text("ii\n")
     producer.close_input()
     expect producer.wait_for_exit(1s) == 0
@@ -709,7 +713,7 @@ test "a leftover that can't be deleted is written over, and its records stay out
 
 test "a leftover that can't be written either stops only an append that needs it" with scenarios {
   with_three_segments(() => {
-    block_name(9)
+    put_folder_at(segment_file(9))
     warned = CommandResult { stderr: undeleted_line(9) }
     expect run_command("append bus", "gg\nhh\n") == CommandResult { ..warned, stdout: "7\n8\n" }
     expect run_command("append bus", "ii\n")
@@ -718,20 +722,20 @@ test "a leftover that can't be written either stops only an append that needs it
     expect run_command("ack bus city 1-6") == warned
     expect output_of("read bus city") == "7\tgg\n8\thh\n"
 
-    remove_file("{segment_file(9)}/stuck")
+    empty_folder_at(segment_file(9))
     expect output_of("append bus", "ii\n") == "9\n"
   })
 }
 
 test "a batch that needs such a name stores none of its numbers" with scenarios {
   with_three_segments(() => {
-    block_name(9)
+    put_folder_at(segment_file(9))
     lines = "1\tgg\n2\thh\n3\tii\n"
     expect run_command(append_door, lines)
       == CommandResult { exit_code: 4, stderr: undeleted_line(9) + reason_line(9, "it's a folder") }
     expect output_of("stored bus door") == ""
 
-    remove_file("{segment_file(9)}/stuck")
+    empty_folder_at(segment_file(9))
     expect output_of(append_door, lines) == "7\n8\n9\n"
   })
 }
@@ -751,7 +755,7 @@ test "a read passes over a segment that gives an I/O error, until it can be read
 
 test "a read names just the unreadable records that it needed" with scenarios {
   with_three_segments(() => {
-    set_bad_files([3])
+    set_denied_files([segment_file(3)])
     expect run_command("read bus city --limit 3") == CommandResult {
       exit_code: 4,
       stdout: "1\taa\n2\tbb\n5\tee\n",
@@ -771,8 +775,8 @@ test "unreadable and damaged records are named apart" with scenarios {
   with_three_segments(() => {
     write_file(segment_file(5), "c4d28252 5\tXX\n81475006 6\tff\n")
     remove_file(segment_file(3))
-    block_name(3)
-    set_bad_files([1])
+    put_folder_at(segment_file(3))
+    set_denied_files([segment_file(1)])
     reasons = reason_line(1) + reason_line(3, "it's a folder")
     expect run_command("read bus city") == CommandResult {
       exit_code: 4,
@@ -797,10 +801,10 @@ fn main_on_worn_card() -> u8 {
   with Disk = load_card() { main() }
 }
 
-// This is `with_spool`, on a card that `set_faults` can wear.
+// This is `with_spool`, on a card that `set_card_faults` can wear.
 fn with_worn_card(segment_bytes: Int = 30, uploaders: [Text] = city_and_depot, scene: fn()) {
   scenarios.run(main_on_worn_card, autostart: false, () => {
-    set_faults([])
+    set_card_faults([])
     make_spool(segment_bytes, uploaders)
     scene()
   })
@@ -818,7 +822,7 @@ test "a bad block withholds just the records that touch it" with scenarios {
   with_worn_card(segment_bytes: mebibyte, () => {
     perform("append bus", numbers_to(1000))
     perform("ack bus city 1-1000")
-    set_faults([(segment_file(1), :block(1))])
+    set_card_faults([(segment_file(1), :block(1))])
     expect output_of("append bus", "fresh\n") == "1001\n"
     expect output_of("read bus city") == "1001\tfresh\n"
     expect run_command("read bus depot") == CommandResult {
@@ -886,7 +890,7 @@ test "whichever blocks are bad, a read prints each intact record that's clear of
       }
     }
 
-    set_faults(blocks.map(index => (segment_file(1), Fault.block(index))))
+    set_card_faults(blocks.map(index => (segment_file(1), Fault.block(index))))
     ended = run_command("read bus city --after {after else 0} --limit {limit else 9}")
     expect ended.stdout == printed
     if withheld.is_empty() {
@@ -905,10 +909,10 @@ test "an open segment that can't be written is followed by a new one" with scena
   (arguments, input) = each(("append bus", "cc\n"), (append_door, "1\tcc\n"))
   with_worn_card(segment_bytes: mebibyte, () => {
     perform("append bus", "aa\nbb\n")
-    set_faults([(segment_file(1), fault), (segment_file(3), fault)])
+    set_card_faults([(segment_file(1), fault), (segment_file(3), fault)])
     expect run_command(arguments, input) == file_failure(segment_file(3), io_error)
 
-    set_faults([(segment_file(1), fault)])
+    set_card_faults([(segment_file(1), fault)])
     expect output_of(arguments, input) == "3\n"
     power_loss()
     expect output_of("read bus city") == "1\taa\n2\tbb\n3\tcc\n"
@@ -934,7 +938,7 @@ fn reserve_line(reason: Str) -> Text { "spool: couldn't use \"{reserve_file}\": 
 
 test "each change names a folder in place of the reserve, and still does its job" with scenarios {
   with_no_spool(() => {
-    write_file("{reserve_file}/stuck", "x\n")
+    put_folder_at(reserve_file)
     perform("init bus --segment-bytes 30")
     for (arguments, input, stdout) in [
       ("add bus city", "", ""),
@@ -961,7 +965,7 @@ test "each change names a folder in place of the reserve, and still does its job
 test "an open pipe names a short reserve that can't be written just once" with scenarios {
   with_worn_card(segment_bytes: mebibyte, () => {
     write_file(reserve_file, List.filled(1000, u8(0)))
-    set_faults([(reserve_file, :writes)])
+    set_card_faults([(reserve_file, :writes)])
     producer = start_command("append bus")
     producer.type_text("aa\n")
     expect becomes_true(1s, () => producer.stderr() == reserve_line(io_error))
@@ -978,7 +982,7 @@ test "a full disk with a bad reserve names both, and changes nothing" with scena
   with_backlog(() => {
     before = output_of("status bus")
     remove_file(reserve_file)
-    write_file("{reserve_file}/stuck", "x\n")
+    put_folder_at(reserve_file)
     set_free_bytes(0)
     ended = run_command("ack bus depot 1")
     expect ended.exit_code == 4 and ended.stderr.count(reserve_file) == 1
@@ -1772,9 +1776,9 @@ fn expect_all_the_room(interlude: Interlude) {
     :ack => perform("ack bus city 1")
     :segment_closed => {
       // It's closed while nothing can be cut off it.
-      set_faults([(segment_file(1), :resizes)])
+      set_card_faults([(segment_file(1), :resizes)])
       perform("append bus", "b\n")
-      set_faults([])
+      set_card_faults([])
     }
   }
 
@@ -1823,7 +1827,7 @@ test "a leftover that can't be deleted gives up its room" with scenarios {
 
 test "a batch that the open segment can't sync needs room for only one copy" with scenarios {
   with_little_room(() => {
-    set_faults([(segment_file(1), :syncs)])
+    set_card_faults([(segment_file(1), :syncs)])
     expect output_of("append bus", large_lines(3)) == "2\n3\n4\n"
   })
 }
@@ -2024,19 +2028,44 @@ fn expect_state_of(model: Model) {
   expect source_lines == model.source_lines()
 }
 
-// Takes a step in the spool and in the model, with some files bad just meanwhile, and compares
-// them. The bad files have this fault, or with none they can't be used at all.
-fn check_step(edit model: Model, step: Step, bad: [Int] = [], fault: Fault? = none) {
-  files_before = segment_files()
-  if fault is some(kind) {
-    set_faults(bad.map(first => (segment_file(first), kind)))
-  } else {
-    set_bad_files(bad)
-  }
+// What's wrong with the segment files that are named for these ids.
+type Trouble =
+  | nothing
+  | denied(List<Int>)                  // They can't be deleted, read or written.
+  | unwritable(List<Int>, WriteFault)  // They're on a worn card, and can still be read and deleted.
 
+type WriteFault = Fault where it is not :block(_)
+
+fn Trouble.bad_files(self) -> List<Int> {
+  match self {
+    :nothing => []
+    :denied(bad) | :unwritable(bad, _) => bad
+  }
+}
+
+fn Trouble.begin(self) {
+  match self {
+    :nothing => {}
+    :denied(bad) => set_denied_files(bad.map(segment_file))
+    :unwritable(bad, fault) => set_card_faults(bad.map(first => (segment_file(first), fault)))
+  }
+}
+
+fn Trouble.end(self) {
+  match self {
+    :nothing => {}
+    :denied(_) => set_denied_files([])
+    :unwritable(_, _) => set_card_faults([])
+  }
+}
+
+// Takes a step in the spool and in the model, with this trouble just meanwhile, and compares them.
+fn check_step(edit model: Model, step: Step, trouble: Trouble) {
+  files_before = segment_files()
+  trouble.begin()
   ended = take_real_step(step, model)
-  if fault is none { set_bad_files([]) } else { set_faults([]) }
-  expect ended.exit_code == model.take_step(step, bad)
+  trouble.end()
+  expect ended.exit_code == model.take_step(step, trouble.bad_files())
   expect_state_of(model)
   if step is :send(source, _) | :forget(source) {
     expect output_of("stored bus {source.name}")
@@ -2049,19 +2078,24 @@ fn check_step(edit model: Model, step: Step, bad: [Int] = [], fault: Fault? = no
   if step is :power_cut { return }
 
   // Each finished file is deleted or named, though a failed append may leave new ones behind.
-  stuck = files_before.filter(first => fault is none and bad.has(first) and not kept.has(first))
+  finished = files_before.filter(first => not kept.has(first))
+  stuck = finished.filter(first => trouble is :denied(bad) and bad.has(first))
   if ended.exit_code != 4 { expect segment_files() == (kept + stuck).sorted() }
   var warnings = ended.stderr.lines().map(line => "{line}\n")
   if ended.exit_code != 0 { _ = warnings.pop() }  // The last line says why it failed.
   expect warnings.sorted() == stuck.map(first => undeleted_line(first, "access is denied"))
 }
 
+// Checks these steps on an empty spool, with no trouble, and returns the model that they lead to.
+fn check_first_steps(steps: [Step]) -> Model {
+  var model = Model {}
+  for step in steps { check_step(edit model, step, :nothing) }
+  model
+}
+
 test "the command agrees with a simple model" (steps: Steps) with scenarios {
   set_time_limit(120s)
-  with_spool(uploaders: [], () => {
-    var model = Model {}
-    for step in steps { check_step(edit model, step) }
-  })
+  with_spool(uploaders: [], () => { _ = check_first_steps(steps) })
 }
 
 type FewIds = List<SmallId> where it.size <= 5
@@ -2070,28 +2104,24 @@ type WornSteps = List<(Step, FewIds)> where it.size <= 10
 test "whichever files go bad, the command agrees with the model" (steps: WornSteps) with scenarios {
   set_time_limit(120s)
   with_spool(uploaders: [], () => {
-    var model = Model {}
-    for step in [Step.add(:city), :append(3), :append(3), :append(1)] {
-      check_step(edit model, step)
+    var model = check_first_steps([:add(:city), :append(3), :append(3), :append(1)])
+    for (step, bad) in steps {
+      check_step(edit model, step, :denied(bad.map(first => Int(first))))
     }
-
-    for (step, bad) in steps { check_step(edit model, step, bad.map(first => Int(first))) }
   })
 }
 
 // Each step has a fault, and says which of the files from the last record's on have it.
 type FaultySteps = List<(Step, WriteFault, [Bool; 3])> where 3 <= it.size <= 10
-type WriteFault = Fault where it is not :block(_)
 
 test "whichever files can't be written, the command agrees with the model" (steps: FaultySteps)
     with scenarios {
   set_time_limit(120s)
   with_worn_card(uploaders: [], () => {
-    var model = Model {}
-    for step in [Step.add(:city), :append(1)] { check_step(edit model, step) }
+    var model = check_first_steps([:add(:city), :append(1)])
     for (step, fault, is_bad) in steps {
       bad = [0, 1, 2].filter(i => is_bad[i]).map(i => model.last_id + i)
-      check_step(edit model, step, bad, fault)
+      check_step(edit model, step, :unwritable(bad, fault))
     }
   })
 }
@@ -2100,22 +2130,22 @@ type BadReserve = folder | unopenable | unwritable | unsyncable | too_large_to_k
 
 // Replaces the reserve with this one, and returns the reason that the disk will give.
 fn BadReserve.put_in_place(self) -> Text {
-  set_bad_files([])
+  set_denied_files([])
   main_host().run_function(() => io.remove_tree(reserve_file))
   match self {
     :folder => {
-      write_file("{reserve_file}/stuck", "x\n")
+      put_folder_at(reserve_file)
       return "it's a folder"
     }
     :unopenable => {
-      main_host().edit_disk(disk => { disk.denied = [reserve_file] })
+      set_denied_files([reserve_file])
       return "access is denied"
     }
-    :unwritable => set_faults([(reserve_file, :writes)])
-    :unsyncable => set_faults([(reserve_file, :syncs)])
+    :unwritable => set_card_faults([(reserve_file, :writes)])
+    :unsyncable => set_card_faults([(reserve_file, :syncs)])
     :too_large_to_keep => {
       write_file(reserve_file, List.filled(600_000, u8(0)))
-      set_faults([(reserve_file, :resizes)])
+      set_card_faults([(reserve_file, :resizes)])
     }
   }
 
@@ -2129,8 +2159,7 @@ test "whatever is wrong with the reserve, the command agrees with the model" (
 ) with scenarios {
   set_time_limit(120s)
   with_worn_card(uploaders: [], () => {
-    var model = Model {}
-    for step in [Step.add(:city), :append(3)] { check_step(edit model, step) }
+    var model = check_first_steps([:add(:city), :append(3)])
     for (step, reserve) in steps {
       warning = reserve_line(reserve.put_in_place())
       last_id = model.last_id
@@ -2175,17 +2204,17 @@ test "whichever files are bad, a read prints or names just the waiting records" 
     perform("append bus", List.filled_by(10, i => "{letter(i + 1)}\n").join(""))
     for id in acknowledged { perform("ack bus city {id}") }
 
-    var unopenable = List<Int>()
+    var unopenable = List<Text>()
     for index, condition in conditions {
       first = 2 * index + 1
       match condition {
         :sound => {}
         :torn => write_file(segment_file(first), records.encode(first, letter(first)))
         :missing => remove_file(segment_file(first))
-        :unopenable => unopenable.push(first)
+        :unopenable => unopenable.push(segment_file(first))
         :unreadable => {
           remove_file(segment_file(first))
-          block_name(first)
+          put_folder_at(segment_file(first))
         }
       }
     }
@@ -2203,7 +2232,7 @@ test "whichever files are bad, a read prints or names just the waiting records" 
     }
 
     report = output_of("status bus")
-    set_bad_files(unopenable)
+    set_denied_files(unopenable)
     ended = run_command("read bus city --after {after else 0} --limit {limit}")
     expect ended.stdout == printed.map(id => "{id}\t{letter(id)}\n").join("")
     expect named_ids(ended.stderr, "damaged") == damaged

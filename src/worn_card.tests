@@ -17,16 +17,18 @@ Card is Bytes
 
 const card_file = "bus/faults"
 
-// From now on, the card that `load_card` gives has just these faults in these files.
-pub fn set_faults(faults: [(Text, Fault)]) { write_file(card_file, bytes.encode(Card { faults })) }
+// From now on, just these kinds of call on these files give an I/O error, and the others work.
+pub fn set_card_faults(faults: [(Text, Fault)]) {
+  write_file(card_file, bytes.encode(Card { faults }))
+}
 
 pub fn load_card() -> Card {
   saved = io.read(card_file) catch failure {
-    if failure.reason is :missing { panic("the scene begins with set_faults") }
+    if failure.reason is :missing { panic("the scene begins with set_card_faults") }
     return load_card()  // That was one of `simulate`'s faults, which are meant for the program.
   }
 
-  bytes.try_decode<Card>(saved) else panic("set_faults wrote this")
+  bytes.try_decode<Card>(saved) else panic("set_card_faults wrote this")
 }
 
 fn Card.has(self, file: OpenFile, is_met: fn(Fault) -> Bool) -> Bool {
