@@ -1,6 +1,5 @@
 // These tests run the real main on a simulated machine.
 import bytes
-import codec
 import crc
 import sim
 import tasks
@@ -8,57 +7,15 @@ import server/scenarios {
   CommandResult, becomes_true, check_all_or_nothing, check_concurrent, power_loss, main_host,
   read_file, read_file_bytes, remove_file, run_command, start_command, wait, write_file,
 }
+import ./helpers {
+  Change, FewIds, SmallId, access_denied, append_door, city_and_depot, disk_full, empty_folder_at,
+  file_failure, io_error, letter, make_spool, manifest_file, mebibyte, numbers_to, output_of,
+  perform, put_folder_at, reason_line, refusal, refused_line, reserve_file, reserve_line,
+  segment_file, segment_files, set_denied_files, set_free_bytes, undeleted_line, unfinished_line,
+  views, with_backlog, with_no_spool, with_older_spool, with_spool,
+}
 import ./records
 import ./worn_card { Fault, load_card, set_card_faults }
-
-// Runs a command that has to succeed, and returns its output.
-fn output_of(arguments: Str, input: [u8] = []) -> Text {
-  ended = run_command(arguments, input: input)
-  expect ended.stderr == "" and ended.exit_code == 0
-  ended.stdout
-}
-
-fn perform(arguments: Str, input: [u8] = []) { _ = output_of(arguments, input) }
-
-fn refusal(exit_code: Int, message: Str) -> CommandResult {
-  CommandResult { exit_code, stderr: "spool: {message}\n" }
-}
-
-// How a command ends if this file stops it.
-fn file_failure(file: Str, reason: Str) -> CommandResult { refusal(4, "\"{file}\": {reason}") }
-
-const io_error = "the system reported an error"
-const disk_full = "the disk is full"
-
-const manifest_file = "bus/spool.manifest"
-const reserve_file = "bus/spool.reserve"
-
-fn segment_file(first: Int) -> Text { "bus/{first.zero_pad(17)}.seg" }
-
-// Returns the first id of each segment file that exists.
-fn segment_files() -> List<Int> {
-  names = main_host().run_function(() => io.list_names("bus"))
-  names.filter_map(name => (try name.strip_suffix(".seg")).to_int())
-}
-
-// Runs a scene on a machine that has the program, but no spool yet.
-fn with_no_spool(scene: fn()) { scenarios.run(main, autostart: false, scene) }
-
-// Runs a scene on an empty spool in bus/. By default, a segment holds two one-letter records.
-fn with_spool(segment_bytes: Int = 30, uploaders: [Text] = city_and_depot, scene: fn()) {
-  with_no_spool(() => {
-    make_spool(segment_bytes, uploaders)
-    scene()
-  })
-}
-
-const city_and_depot: List<Text> = ["city", "depot"]
-const mebibyte = 1_048_576
-
-fn make_spool(segment_bytes: Int, uploaders: [Text]) {
-  perform("init bus --segment-bytes {segment_bytes}")
-  for name in uploaders { perform("add bus {name}") }
-}
 
 test "init and add are safe to repeat" with scenarios {
   with_spool(() => {
@@ -112,16 +69,6 @@ test "a damaged manifest is neither believed nor replaced" with scenarios {
         expect run_command("init bus") == refusal(3, "the manifest is damaged")
       }
     }
-  })
-}
-
-// The program wrote these files before it had sources.
-fn with_older_spool(scene: fn()) {
-  saved = "3959014584a525ee813cd793d7181ea102a645fcfa43332d34181c6244636974798109f76243312d32413404"
-  with_no_spool(() => {
-    write_file(manifest_file, codec.from_hex(saved) else panic("that's hex"))
-    write_file(segment_file(3), "4ff926fa 3\tcc\nf85e339e 4\tdd\n")
-    scene()
   })
 }
 
@@ -346,14 +293,6 @@ test "a change clears away a crash's segments, and leaves other files alone" wit
 }
 
 // Sources
-
-const append_door = "append bus --source door"
-
-fn refused_line(line: Int) -> Text {
-  "spool: line {line} has no tab or a bad number, so it was refused\n"
-}
-
-const unfinished_line = "spool: the last line has no line feed, so it wasn't stored\n"
 
 test "each numbered line gets an id, or is a repeat, or is refused" with scenarios {
   with_spool(uploaders: ["city"], () => {
@@ -599,26 +538,6 @@ fn with_three_segments(scene: fn()) {
   })
 }
 
-// Puts a folder with a file inside under this name, which then can't be deleted, read or written.
-fn put_folder_at(path: Str) { write_file("{path}/stuck", "x\n") }
-
-// The folder stays, but can now be deleted.
-fn empty_folder_at(path: Str) { remove_file("{path}/stuck") }
-
-// From now on, access is denied to just these files. They stay as they are, but can't be deleted,
-// read or written.
-fn set_denied_files(paths: [Text]) {
-  main_host().edit_disk(disk => { disk.denied = copy paths })
-}
-
-fn reason_line(first: Int, reason: Str = "access is denied") -> Text {
-  file_failure(segment_file(first), reason).stderr
-}
-
-fn undeleted_line(first: Int, reason: Str = "the folder isn't empty") -> Text {
-  "spool: couldn't delete \"{segment_file(first)}\": {reason}\n"
-}
-
 test "an I/O error in deleting a segment doesn't fail the ack that released it" with scenarios {
   with_three_segments(() => {
     faults = "error(Fs.remove, 1, failed(other))"
@@ -810,9 +729,6 @@ fn with_worn_card(segment_bytes: Int = 30, uploaders: [Text] = city_and_depot, s
   })
 }
 
-// What `seq count` prints.
-fn numbers_to(count: Int) -> Text { List.filled_by(count, i => "{i + 1}\n").join("") }
-
 // How a read prints these records, if each holds its own id.
 fn printed_numbers(first: Int, last: Int) -> Text {
   List.filled_by(last - first + 1, i => "{first + i}\t{first + i}\n").join("")
@@ -934,8 +850,6 @@ test "a full disk isn't taken for a segment that can't be written" with scenario
   })
 }
 
-fn reserve_line(reason: Str) -> Text { "spool: couldn't use \"{reserve_file}\": {reason}\n" }
-
 test "each change names a folder in place of the reserve, and still does its job" with scenarios {
   with_no_spool(() => {
     put_folder_at(reserve_file)
@@ -992,31 +906,6 @@ test "a full disk with a bad reserve names both, and changes nothing" with scena
 }
 
 // Crashes and races
-
-// Segments 1-2 and 3-4 are full, and 5 has room. Only depot is still waiting for 1 and 4. Record 5
-// was door's number 1.
-fn with_backlog(scene: fn()) {
-  with_spool(() => {
-    perform("append bus", "a\nb\nc\nd\n")
-    perform(append_door, "1\te\n")
-    perform("ack bus city 1-4")
-    perform("ack bus depot 2-3")
-    scene()
-  })
-}
-
-const views: List<Text> = ["status bus", "read bus city", "read bus depot"]
-
-table Change | arguments: Str            | input: Str {
-  extend     | "append bus"              | "f\n"
-  roll_over  | "append bus"              | "f\ng\nh\ni\n"
-  ack_ahead  | "ack bus depot 5"         | ""
-  release    | "ack bus depot 1 4"       | ""
-  join       | "add bus tram"            | ""
-  resend     | append_door               | "1\te\n3\tf\n2\tg\n3\tf\n"
-  forget     | "forget bus door"         | ""
-  rename     | "rename bus city council" | ""
-}
 
 test "whatever fails, a change is made completely or not at all" with scenarios {
   set_time_limit(120s)
@@ -1288,10 +1177,6 @@ fn upload(name: Str) -> List<Text> {
 }
 
 // A full disk
-
-fn set_free_bytes(size: Int) {
-  main_host().edit_disk(disk => { disk.free_bytes = size })
-}
 
 fn reserve_size() -> Int { read_file_bytes(reserve_file)?.size else 0 }
 
@@ -1861,7 +1746,6 @@ test "a start-up script can repeat init and add on a full disk" with scenarios {
 // A model, written from the spec and README.md
 
 type Uploader = city | depot | tram
-type SmallId = Int where 1 <= it <= 9
 type BatchSize = Int where 1 <= it <= 3
 type Source = door | fare | city
 type SentNumber = Int where 0 <= it <= 5  // 0 is refused.
@@ -1984,8 +1868,6 @@ fn Model.take_step(edit self, step: Step, bad: [Int]) -> Int {
 
 fn Model.files(self) -> List<Int> { @segments.map(ids => ids[0]) }
 
-fn letter(id: Int) -> Text { "{Char(u8('a' + id % 26))}" }
-
 fn take_real_step(step: Step, model: Model) -> CommandResult {
   last_id = model.last_id
   match step {
@@ -2083,7 +1965,7 @@ fn check_step(edit model: Model, step: Step, trouble: Trouble) {
   if ended.exit_code != 4 { expect segment_files() == (kept + stuck).sorted() }
   var warnings = ended.stderr.lines().map(line => "{line}\n")
   if ended.exit_code != 0 { _ = warnings.pop() }  // The last line says why it failed.
-  expect warnings.sorted() == stuck.map(first => undeleted_line(first, "access is denied"))
+  expect warnings.sorted() == stuck.map(first => undeleted_line(first, access_denied))
 }
 
 // Checks these steps on an empty spool, with no trouble, and returns the model that they lead to.
@@ -2098,7 +1980,6 @@ test "the command agrees with a simple model" (steps: Steps) with scenarios {
   with_spool(uploaders: [], () => { _ = check_first_steps(steps) })
 }
 
-type FewIds = List<SmallId> where it.size <= 5
 type WornSteps = List<(Step, FewIds)> where it.size <= 10
 
 test "whichever files go bad, the command agrees with the model" (steps: WornSteps) with scenarios {
@@ -2139,7 +2020,7 @@ fn BadReserve.put_in_place(self) -> Text {
     }
     :unopenable => {
       set_denied_files([reserve_file])
-      return "access is denied"
+      return access_denied
     }
     :unwritable => set_card_faults([(reserve_file, :writes)])
     :unsyncable => set_card_faults([(reserve_file, :syncs)])
