@@ -2,6 +2,7 @@
 import codec
 import io
 import server/scenarios { CommandResult, main_host, remove_file, run_command, write_file }
+import ./ids { Span }
 import ./main
 
 // Commands
@@ -74,6 +75,16 @@ pub fn undeleted_line(first: Int, reason: Str = "the folder isn't empty") -> Tex
 }
 
 pub fn reserve_line(reason: Str) -> Text { "spool: couldn't use \"{reserve_file}\": {reason}\n" }
+
+// Returns the ids that a read named on its line for this kind of record.
+pub fn named_ids(stderr: Str, kind: Str) -> List<Int> {
+  lists = stderr.lines().filter_map(line => line.strip_prefix("spool: {kind} records: "))
+  expect lists.size <= 1
+  lists.flat_map(list => list.words().list()).flat_map(word => {
+    span = Span.read(word) else panic("it names only ids and ranges")
+    List.filled_by(span.count(), i => span.first + i)
+  })
+}
 
 // Records
 

@@ -4,18 +4,18 @@ import crc
 import sim
 import tasks
 import server/scenarios {
-  CommandResult, becomes_true, check_all_or_nothing, check_concurrent, power_loss, main_host,
+  CommandResult, becomes_true, check_all_or_nothing, check_concurrent, main_host, power_loss,
   read_file, read_file_bytes, remove_file, run_command, start_command, wait, write_file,
 }
 import ./helpers {
-  Change, FewIds, SmallId, access_denied, append_door, city_and_depot, disk_full, empty_folder_at,
-  file_failure, io_error, letter, make_spool, manifest_file, mebibyte, numbers_to, output_of,
-  perform, put_folder_at, reason_line, refusal, refused_line, reserve_file, reserve_line,
-  segment_file, segment_files, set_denied_files, set_free_bytes, undeleted_line, unfinished_line,
-  views, with_backlog, with_no_spool, with_older_spool, with_spool,
+  Change, FewIds, SmallId, access_denied, append_door, disk_full, empty_folder_at, file_failure,
+  io_error, letter, manifest_file, mebibyte, named_ids, numbers_to, output_of, perform,
+  put_folder_at, reason_line, refusal, refused_line, reserve_file, reserve_line, segment_file,
+  segment_files, set_denied_files, set_free_bytes, undeleted_line, unfinished_line, views,
+  with_backlog, with_no_spool, with_older_spool, with_spool,
 }
 import ./records
-import ./worn_card { Fault, load_card, set_card_faults }
+import ./worn_card { Fault, set_card_faults, with_worn_card }
 
 test "init and add are safe to repeat" with scenarios {
   with_spool(() => {
@@ -716,140 +716,6 @@ test "an unreadable manifest stops a read at once" with scenarios {
   })
 }
 
-fn main_on_worn_card() -> u8 {
-  with Disk = load_card() { main() }
-}
-
-// This is `with_spool`, on a card that `set_card_faults` can wear.
-fn with_worn_card(segment_bytes: Int = 30, uploaders: [Text] = city_and_depot, scene: fn()) {
-  scenarios.run(main_on_worn_card, autostart: false, () => {
-    set_card_faults([])
-    make_spool(segment_bytes, uploaders)
-    scene()
-  })
-}
-
-// How a read prints these records, if each holds its own id.
-fn printed_numbers(first: Int, last: Int) -> Text {
-  List.filled_by(last - first + 1, i => "{first + i}\t{first + i}\n").join("")
-}
-
-test "a bad block withholds just the records that touch it" with scenarios {
-  with_worn_card(segment_bytes: mebibyte, () => {
-    perform("append bus", numbers_to(1000))
-    perform("ack bus city 1-1000")
-    set_card_faults([(segment_file(1), :block(1))])
-    expect output_of("append bus", "fresh\n") == "1001\n"
-    expect output_of("read bus city") == "1001\tfresh\n"
-    expect run_command("read bus depot") == CommandResult {
-      exit_code: 4,
-      stdout: "{printed_numbers(1, 253)}{printed_numbers(496, 1000)}1001\tfresh\n",
-      stderr: "{reason_line(1, io_error)}spool: unreadable records: 254-495\n",
-    }
-  })
-}
-
-type Shape =
-  | short
-  | zeros          // It's longer than a block.
-  | ending(Shift)  // Its line ends this far from the end of a block.
-  | forged         // The part of it that's in the next block looks like a whole line.
-
-type Shift = Int where -1 <= it <= 1
-type Block = Int where 0 <= it <= 4
-type Blocks = List<Block> where 1 <= it.size <= 3
-
-// Returns the payload for a record whose line starts at this offset.
-fn Shape.payload(self, id: Int, at: Int) -> Text {
-  start = at + records.encode(id, "").size - 1
-  rest_of_block = (start + 2).round_up(4096) - start
-  match self {
-    :short => letter(id)
-    :zeros => "\u{0}".repeat(8200)
-    :ending(shift) => "x".repeat(rest_of_block + shift - 1)
-    :forged => "x".repeat(rest_of_block) + records.encode(id, "fake").utf8_lossy().trim()
-  }
-}
-
-test "whichever blocks are bad, a read prints each intact record that's clear of them" (
-  shapes: [Shape; 9],
-  blocks: Blocks,
-  spoiled: SmallId?,
-  acknowledged: FewIds,
-  after: SmallId?,
-  limit: SmallId?,
-) with scenarios {
-  with_worn_card(segment_bytes: mebibyte, () => {
-    var payloads = List<Text>(), ends: List<Int> = [0]
-    for index, shape in shapes {
-      payloads.push(shape.payload(index + 1, ends[index]))
-      ends.push(ends[index] + records.encode(index + 1, payloads[index]).size)
-    }
-
-    perform("append bus", "{payloads.join("\n")}\n")
-    for id in acknowledged { perform("ack bus city {id}") }
-    if spoiled is some(id) {
-      var contents = read_file_bytes(segment_file(1)) else panic("the append made this segment")
-      contents[ends[id - 1]] = '?'
-      write_file(segment_file(1), contents)
-    }
-
-    var printed = "", withheld = List<Int>()
-    for id in (after else 0) + 1..=9 {
-      if printed.count("\n") == limit { break }
-      if acknowledged.any(done => done == id) { continue }
-      first_block = max(ends[id - 1] - 1, 0) / 4096
-      if spoiled == id or blocks.any(bad => first_block <= bad <= (ends[id] - 1) / 4096) {
-        withheld.push(id)
-      } else {
-        printed.add("{id}\t{payloads[id - 1]}\n")
-      }
-    }
-
-    set_card_faults(blocks.map(index => (segment_file(1), Fault.block(index))))
-    ended = run_command("read bus city --after {after else 0} --limit {limit else 9}")
-    expect ended.stdout == printed
-    if withheld.is_empty() {
-      expect ended.exit_code == 0 and ended.stderr == ""
-    } else if blocks.any(bad => bad * 4096 < ends[9]) {
-      expect ended.exit_code == 4 and named_ids(ended.stderr, "unreadable") == withheld
-      expect ended.stderr.starts_with(reason_line(1, io_error)) and ended.stderr.count("\n") == 2
-    } else {
-      expect ended.exit_code == 3 and named_ids(ended.stderr, "damaged") == withheld
-    }
-  })
-}
-
-test "an open segment that can't be written is followed by a new one" with scenarios {
-  fault = each(Fault.writes, Fault.syncs)
-  (arguments, input) = each(("append bus", "cc\n"), (append_door, "1\tcc\n"))
-  with_worn_card(segment_bytes: mebibyte, () => {
-    perform("append bus", "aa\nbb\n")
-    set_card_faults([(segment_file(1), fault), (segment_file(3), fault)])
-    expect run_command(arguments, input) == file_failure(segment_file(3), io_error)
-
-    set_card_faults([(segment_file(1), fault)])
-    expect output_of(arguments, input) == "3\n"
-    power_loss()
-    expect output_of("read bus city") == "1\taa\n2\tbb\n3\tcc\n"
-    expect output_of("status bus").ends_with("""
-      segment 1-2: 28 bytes, kept for city depot
-      segment 3: 14 bytes, kept for city depot
-
-      """)
-  })
-}
-
-test "a full disk isn't taken for a segment that can't be written" with scenarios {
-  with_spool(() => {
-    perform("append bus", "a\n")
-    faults = "error(Disk.write_at, 1, failed(full))"
-    expect simulate(replay: faults, () => run_command("append bus", "b\n"))
-      == file_failure(segment_file(1), disk_full)
-    expect segment_files() == [1]
-  })
-}
-
 test "each change names a folder in place of the reserve, and still does its job" with scenarios {
   with_no_spool(() => {
     put_folder_at(reserve_file)
@@ -873,22 +739,6 @@ test "each change names a folder in place of the reserve, and still does its job
       segment 3-4: 28 bytes, kept for township
 
       """
-  })
-}
-
-test "an open pipe names a short reserve that can't be written just once" with scenarios {
-  with_worn_card(segment_bytes: mebibyte, () => {
-    write_file(reserve_file, List.filled(1000, u8(0)))
-    set_card_faults([(reserve_file, :writes)])
-    producer = start_command("append bus")
-    producer.type_text("aa\n")
-    expect becomes_true(1s, () => producer.stderr() == reserve_line(io_error))
-
-    producer.type_text("bb\n")
-    producer.close_input()
-    expect producer.wait_for_exit(1s) == 0
-    expect producer.stdout() == "1\n2\n" and producer.stderr() == reserve_line(io_error)
-    expect run_command("ack bus city 1") == CommandResult { stderr: reserve_line(io_error) }
   })
 }
 
@@ -2064,16 +1914,6 @@ test "whatever is wrong with the reserve, the command agrees with the model" (
 
 // A torn segment has lost its second record.
 type Condition = sound | torn | missing | unopenable | unreadable
-
-// Returns the ids that a read named on its line for this kind of record.
-fn named_ids(stderr: Str, kind: Str) -> List<Int> {
-  lists = stderr.lines().filter_map(line => line.strip_prefix("spool: {kind} records: "))
-  expect lists.size <= 1
-  lists.flat_map(list => list.words().list()).flat_map(word => {
-    span = Span.read(word) else panic("it names only ids and ranges")
-    List.filled_by(span.count(), i => span.first + i)
-  })
-}
 
 test "whichever files are bad, a read prints or names just the waiting records" (
   conditions: [Condition; 5],
