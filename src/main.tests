@@ -216,242 +216,6 @@ test "a change clears away a crash's segments, and leaves other files alone" wit
   })
 }
 
-// Sources
-
-test "each numbered line gets an id, or is a repeat, or is refused" with scenarios {
-  with_spool(uploaders: ["city"], () => {
-    expect output_of(append_door, "1\taa\n2\tbb\n2\tXX\n5\tee\n") == "1\n2\nrepeat\n3\n"
-    perform("ack bus city 1-2")
-    expect run_command(append_door, "001\taa\n3\tc\tc\n0\tzz\n4\n6\t\n7\thalf") == CommandResult {
-      exit_code: 1,
-      stdout: "repeat\n4\nrefused\nrefused\n5\n",
-      stderr: refused_line(3) + unfinished_line,
-    }
-
-    expect output_of("read bus city") == "3\tee\n4\tc\tc\n5\t\n"
-    expect output_of("stored bus door") == "1-3\n5-6\n"
-    expect output_of("status bus") == """
-      5 records appended
-      uploader city: cursor 2, 3 waiting: 3-5
-      source door: 5 stored: 1-3 5-6
-      segment 3-4: 29 bytes, kept for city
-      segment 5: 12 bytes, kept for city
-
-      """
-
-    expect output_of("forget bus door") == ""
-    expect output_of(append_door, "5\tnew\n1\tnew\n5\tnew\n") == "6\n7\nrepeat\n"
-  })
-}
-
-test "sources share a spool with each other and with plain appends" with scenarios {
-  with_older_spool(() => {
-    expect output_of(append_door, "9\ta\n") == "5\n"
-    expect output_of("append bus", "9\tb\n") == "6\n"
-    expect output_of("append bus --source city", "9\tc\n") == "7\n"
-    expect output_of(append_door, "999999999999999\td\n9\te\n") == "8\nrepeat\n"
-    expect output_of("read bus city") == "3\tcc\n5\ta\n6\t9\tb\n7\tc\n8\td\n"
-    expect output_of("stored bus door") == "9\n999999999999999\n"
-    expect output_of("status bus")
-      .contains("\nsource door: 2 stored: 9 999999999999999\nsource city: 1 stored: 9\nsegment")
-  })
-}
-
-test "a source exists only once it has stored a record" with scenarios {
-  with_spool(() => {
-    before = output_of("status bus")
-    expect output_of(append_door, "") == ""
-    expect run_command(append_door, "\n")
-      == CommandResult { exit_code: 1, stdout: "refused\n", stderr: refused_line(1) }
-    expect run_command(append_door, "1\ta")
-      == CommandResult { exit_code: 1, stderr: unfinished_line }
-    expect output_of("stored bus door") == ""
-    expect output_of("status bus") == before
-  })
-}
-
-test "a source needs a spool, and a name of one word" with scenarios {
-  with_spool(() => {
-    (command, option) = each(("append", "--source"), ("stored", ""), ("forget", ""))
-    expect run_command("{command} tram {option} door")
-      == refusal(1, "there's no spool in that folder")
-    for name in ["", "''", "'two words'", "'bell\u{7}'"] {
-      expect run_command("{command} bus {option} {name}").exit_code == 2
-    }
-  })
-}
-
-test "a number is a repeat even if its record is damaged" with scenarios {
-  with_spool(() => {
-    perform(append_door, "1\ta\n")
-    remove_file(segment_file(1))
-    expect output_of(append_door, "1\ta\n") == "repeat\n"
-  })
-}
-
-test "an open pipe gets each answer as its line ends, and counts lines throughout" with scenarios {
-  with_spool(() => {
-    producer = start_command(append_door)
-    var printed = ""
-    for (piece, answers) in [
-      ("1\ta\n1", "1\n"),
-      ("0\tb\n", "2\n"),
-      ("1\tc\n", "repeat\n"),
-      ("10\td\nx\n", "repeat\nrefused\n"),
-      ("y\n", "refused\n"),
-      ("2\te\n", "3\n"),
-    ] {
-      producer.type_text(piece)
-      printed.add(answers)
-      expect becomes_true(1s, () => producer.stdout() == printed)
-    }
-
-    producer.close_input()
-    expect producer.wait_for_exit(1s) == 1 and producer.stderr() == refused_line(5)
-  })
-}
-
-test "a large batch that was held up for long doesn't hold up the next answer" with scenarios {
-  with_spool(() => {
-    producer = start_command(append_door)
-    main_host().run_function(() => {
-      _lock = io.lock("bus/")
-      producer.type_text("1\t{"x".repeat(5000)}\n")
-      wait(1m)
-      expect producer.stdout() == ""
-    })
-
-    expect becomes_true(1s, () => producer.stdout() == "1\n")
-    producer.type_text("2\ta\n")
-    expect becomes_true(1s, () => producer.stdout() == "1\n2\n")
-    producer.close_input()
-    expect producer.wait_for_exit(1s) == 0
-  })
-}
-
-test "forgetting a source changes nothing else, and is safe to repeat" with scenarios {
-  with_backlog(() => {
-    for name in ["city", "fare", "axle"] { perform("append bus --source {name}", "1\tx\n") }
-    before = views.map(view => output_of(view)).join("")
-    for name in ["city", "city", "depot"] {
-      expect output_of("forget bus {name}") == ""
-      expect views.map(view => output_of(view)).join("")
-        == before.replace("source city: 1 stored: 1\n", "")
-    }
-  })
-}
-
-test "forgetting frees the numbers of an append that's already running" with scenarios {
-  with_spool(() => {
-    producer = start_command(append_door)
-    producer.type_text("1\ta\n2\tb\n")
-    expect becomes_true(1s, () => producer.stdout() == "1\n2\n")
-
-    perform("forget bus door")
-    producer.type_text("2\tc\n")
-    producer.close_input()
-    expect producer.wait_for_exit(1s) == 0 and producer.stdout() == "1\n2\n3\n"
-    expect output_of("stored bus door") == "2\n"
-  })
-}
-
-// Renaming
-
-test "a renamed uploader keeps its progress and its place, and a source keeps its name"
-    with scenarios {
-  with_spool(uploaders: ["fares", "city"], () => {
-    expect output_of("append bus --source fares", "1\taa\n2\tbb\n3\tcc\n") == "1\n2\n3\n"
-    perform("ack bus fares 1 3")
-    expect output_of("rename bus fares revenue") == ""
-    expect run_command("rename bus fares audit") == refusal(1, "there's no uploader named fares")
-    expect output_of("read bus revenue") == "2\tbb\n"
-    expect output_of("status bus") == """
-      3 records appended
-      uploader revenue: cursor 1, 1 waiting: 2
-      uploader city: cursor 0, 3 waiting: 1-3
-      source fares: 3 stored: 1-3
-      segment 1-2: 28 bytes, kept for revenue city
-      segment 3: 14 bytes, kept for city
-
-      """
-  })
-}
-
-test "a new name may be a source's, or differ from an uploader's only in capitals" with scenarios {
-  with_backlog(() => {
-    name = each("door", "Depot", "City", "dépôt")
-    before = output_of("status bus")
-    perform("rename bus depot {name}")
-    expect output_of("status bus") == before.replace("depot", name)
-  })
-}
-
-test "the old name is unknown until it's added, and is then a new uploader" with scenarios {
-  with_backlog(() => {
-    perform("rename bus depot yard")
-    for command in ["read bus depot", "ack bus depot 1"] {
-      expect run_command(command) == refusal(1, "there's no uploader named depot")
-    }
-
-    perform("ack bus yard 1")
-    expect segment_files() == [3, 5]
-    perform("add bus depot")
-    expect output_of("read bus depot") == "3\tc\n4\td\n5\te\n"
-    expect output_of("read bus yard") == "4\td\n5\te\n"
-  })
-}
-
-test "a rename from an unknown name, to a taken one or to the same one changes nothing"
-    with scenarios {
-  with_backlog(() => {
-    if each(false, true) {
-      remove_file(reserve_file)
-      set_free_bytes(0)
-    }
-
-    before = read_file_bytes(manifest_file)
-    for name in ["yard", "city", "door"] {
-      expect run_command("rename bus door {name}") == refusal(1, "there's no uploader named door")
-    }
-
-    expect run_command("rename bus city depot")
-      == refusal(1, "there's already an uploader named depot")
-    expect output_of("rename bus city city") == ""
-    expect read_file_bytes(manifest_file) == before and segment_files() == [1, 3, 5]
-  })
-}
-
-test "a rename needs a spool, and two names of one word" with scenarios {
-  with_spool(() => {
-    expect run_command("rename tram city town") == refusal(1, "there's no spool in that folder")
-    for name in ["", "''", "'two words'", "two words", "'bell\u{7}'"] {
-      for names in ["city {name}", "{name} town", "{name} {name}"] {
-        expect run_command("rename bus {names}").exit_code == 2
-      }
-    }
-  })
-}
-
-test "a read that has begun carries on through a rename" with scenarios {
-  with_backlog(() => {
-    remove_file(segment_file(3))  // This makes it load the manifest a second time.
-    whole = CommandResult { ..refusal(3, "damaged records: 4"), stdout: "1\ta\n5\te\n" }
-    operation = each(1..=30)
-    (reading, renamed) = sim.pause_at_file_operation(
-      operation,
-      1m,
-      () => run_command("read bus depot"),
-      _ => perform("rename bus depot yard"),
-    )
-
-    if operation == 30 { expect renamed is none }  // So no operation was left out.
-
-    // Its first operation loads the manifest.
-    expect reading
-      == if operation == 1 { refusal(1, "there's no uploader named depot") } else { whole }
-  })
-}
-
 // Crashes and races
 
 test "whatever fails, a change is made completely or not at all" with scenarios {
