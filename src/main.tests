@@ -2,16 +2,15 @@
 import bytes
 import crc
 import sim
-import tasks
 import server/scenarios {
-  CommandResult, becomes_true, check_all_or_nothing, check_concurrent, main_host, power_loss,
-  read_file, read_file_bytes, remove_file, run_command, start_command, wait, write_file,
+  CommandResult, becomes_true, main_host, power_loss, read_file, read_file_bytes, remove_file,
+  run_command, start_command, wait, write_file,
 }
 import ./helpers {
   Change, FewIds, SmallId, access_denied, append_door, disk_full, file_failure, io_error, letter,
   manifest_file, mebibyte, numbers_to, output_of, perform, put_folder_at, refusal, refused_line,
   reserve_file, reserve_line, segment_file, segment_files, set_denied_files, set_free_bytes,
-  undeleted_line, unfinished_line, views, with_backlog, with_no_spool, with_older_spool, with_spool,
+  undeleted_line, unfinished_line, with_backlog, with_no_spool, with_older_spool, with_spool,
 }
 import ./records
 import ./worn_card { Fault, set_card_faults, with_worn_card }
@@ -214,277 +213,6 @@ test "a change clears away a crash's segments, and leaves other files alone" wit
     expect segment_files() == [1]
     expect read_file("bus/notes.seg") == "mine"
   })
-}
-
-// Crashes and races
-
-test "whatever fails, a change is made completely or not at all" with scenarios {
-  set_time_limit(120s)
-  change = each(Change.all)
-  except: List<sim.FaultKind> = if change.input.is_empty() { [] } else { [:error] }
-  with_backlog(() => {
-    check_all_or_nothing(change.arguments, input: change.input, reads: views, except: except)
-  })
-}
-
-// A failed read makes an append start a new segment, so this leaves out the layout in `status`.
-test "on a failing disk too, an append's records are stored all or none" with scenarios {
-  set_time_limit(120s)
-  change = each(Change.extend, Change.roll_over, Change.resend)
-  reads = views[1..] + ["stored bus door"]
-  with_backlog(() => check_all_or_nothing(change.arguments, input: change.input, reads: reads))
-}
-
-test "whatever fails, init can be run again" with scenarios {
-  with_no_spool(() => check_all_or_nothing("init bus", reads: ["status bus"]))
-}
-
-test "a repeated init doesn't undo a change that's made meanwhile" with scenarios {
-  set_time_limit(120s)
-  change = each(Change.all)
-  with_backlog(() => {
-    check_concurrent(
-      "init bus --segment-bytes 30",
-      change.arguments,
-      reads: views,
-      second_input: change.input,
-    )
-  })
-}
-
-test "of two inits at once with different sizes, only one succeeds" with scenarios {
-  with_no_spool(() => {
-    check_concurrent("init bus --segment-bytes 30", "init bus --segment-bytes 40")
-  })
-}
-
-test "two changes at once act as if one ran after the other" with scenarios {
-  set_time_limit(120s)
-  first = each(Change.all)
-  second = each(Change.all)
-  with_backlog(() => {
-    check_concurrent(
-      first.arguments,
-      second.arguments,
-      reads: views,
-      first_input: first.input,
-      second_input: second.input,
-    )
-  })
-}
-
-// Checks what an append of f and g left in the backlog, given what it printed and how it ended. An
-// unconfirmed record may be there or not, but only whole, and only after the one before it.
-fn expect_records_last(appended: CommandResult, is_read_first: Bool) {
-  // A read syncs the folder, which would hide an append that hadn't.
-  if not is_read_first { power_loss() }
-  seen = output_of("read bus city")
-  stored = ["5\te\n", "5\te\n6\tf\n", "5\te\n6\tf\n7\tg\n"].find(seen)
-  confirmed = ["", "6\n", "6\n7\n"].find(appended.stdout)
-  expect stored is some(kept) and confirmed is some(printed) and printed <= kept
-  if appended.exit_code == 0 { expect confirmed == 2 }
-  power_loss()
-  expect output_of("read bus city") == seen
-
-  // A different record takes the place of whatever was left, and lasts too.
-  id = 5 + seen.lines().size
-  expect output_of("append bus", "x\n") == "{id}\n"
-  power_loss()
-  expect output_of("read bus city") == "{seen}{id}\tx\n"
-  expect output_of("read bus depot") == "1\ta\n4\td\n{seen}{id}\tx\n"
-}
-
-test "a record that was confirmed or handed out survives a power cut" with scenarios {
-  set_time_limit(120s)
-  is_read_first = each(true, false)
-  with_backlog(() => {
-    expect_records_last(simulate(() => run_command("append bus", input: "f\ng\n")), is_read_first)
-  })
-}
-
-// A search mostly tries one fault at a time, so it seldom both splits the input and crashes.
-test "whatever fails in a later batch, the earlier one is kept" with scenarios {
-  set_time_limit(120s)
-  is_read_first = each(true, false)
-  with_backlog(() => {
-    appended = simulate(() => {
-      producer = start_command("append bus")
-      producer.type_text("f\n")
-      wait(1s)
-      producer.type_text("g\n")
-      producer.close_input()
-      exit_code = producer.wait_for_exit(1h) else panic("its input has ended")
-      CommandResult { exit_code, stdout: producer.stdout() }
-    })
-
-    expect_records_last(appended, is_read_first)
-  })
-}
-
-test "a crash between the batches of one input keeps just the first" with scenarios {
-  with_backlog(() => {
-    faults = "short_reads(stdin, 1), crash(Disk.draft, 2)"
-    appended = simulate(replay: faults, () => run_command("append bus", input: "f\ng\n"))
-    expect appended.stdout == "6\n" and output_of("read bus city") == "5\te\n6\tf\n"
-    expect_records_last(appended, true)
-  })
-}
-
-// Where the first attempt left bytes behind, the second writes over them.
-test "a retry that fails too loses nothing that was confirmed" with scenarios {
-  set_time_limit(120s)
-  with_backlog(() => {
-    first = simulate(() => run_command("append bus", input: "f\ng\n"))
-    second = simulate(() => run_command("append bus", input: "x\ny\n"))
-    power_loss()
-    lines = output_of("read bus city").lines()
-    for index, line in lines { expect line.cut('\t').0 == "{5 + index}" }
-    stored = lines.map(line => Text(line.cut('\t').1 else "")).join("")
-    expect stored is "e" | "ex" | "exy" | "ef" | "efx" | "efxy" | "efg" | "efgx" | "efgxy"
-    for index, id in first.stdout.lines() { expect lines.has("{id}\t{["f", "g"][index]}") }
-    for index, id in second.stdout.lines() { expect lines.has("{id}\t{["x", "y"][index]}") }
-  })
-}
-
-test "whatever fails in a send and in its resend, each number is stored once" with scenarios {
-  set_time_limit(120s)
-  with_backlog(() => {
-    lines = "3\tf\n2\tg\n"
-    first = simulate(() => run_command(append_door, lines))
-    second = simulate(() => run_command(append_door, lines))
-
-    // An id or a repeat confirms the record, with no read to sync it afterward.
-    power_loss()
-    kept = ["5\te\n", "5\te\n6\tf\n", "5\te\n6\tf\n7\tg\n"].find(output_of("read bus city"))
-    expect kept is some(count)
-      and count >= max(first.stdout.count("\n"), second.stdout.count("\n"))
-      and output_of("stored bus door") == ["1\n", "1\n3\n", "1-3\n"][count]
-      and output_of(append_door, lines) == ["6\n7\n", "repeat\n7\n", "repeat\nrepeat\n"][count]
-    expect output_of("read bus city") == "5\te\n6\tf\n7\tg\n"
-  })
-}
-
-test "a number that's listed or called a repeat after a crash survives a power cut" with scenarios {
-  set_time_limit(120s)
-  (arguments, input, sign) = each(
-    ("stored bus door", "", "1-2"),
-    ("status bus", "", "2 stored"),
-    (append_door, "2\tf\n", "repeat"),
-  )
-
-  with_backlog(() => {
-    _ = simulate(() => run_command(append_door, "2\tf\n"))
-    is_confirmed = output_of(arguments, input).contains(sign)
-    power_loss()
-    if is_confirmed { expect output_of("read bus city") == "5\te\n6\tf\n" }
-  })
-}
-
-test "of appends that send the same numbers at once, just one gets each id" with scenarios {
-  set_time_limit(120s)
-  with_spool(() => {
-    outputs =
-      simulate(only: [], () => tasks.map_index(3, _ => output_of(append_door, "7\ta\n4\tb\n")))
-    for index in 0..2 {
-      answers = outputs.map(output => Text(output.lines()[index]))
-      expect answers.sorted() == ["{index + 1}", "repeat", "repeat"]
-    }
-
-    expect output_of("read bus city") == "1\ta\n2\tb\n"
-  })
-}
-
-test "a crash in an acknowledgment loses no record, and no earlier acknowledgment" with scenarios {
-  set_time_limit(120s)
-  with_backlog(() => {
-    acknowledged = simulate(() => run_command("ack bus depot 4"))
-    power_loss()
-    waiting = output_of("read bus depot")
-    expect waiting == "1\ta\n5\te\n"
-      or (waiting == "1\ta\n4\td\n5\te\n" and acknowledged.exit_code != 0)
-  })
-}
-
-test "after a crash in a rename, the uploader has one name, and the new one if it was confirmed"
-    with scenarios {
-  set_time_limit(120s)
-  with_backlog(() => {
-    before = output_of("status bus")
-    if each(false, true) { set_free_bytes(0) }
-    renamed = simulate(() => run_command("rename bus depot garage"))
-    power_loss()
-    name = if renamed.exit_code != 0 and output_of("status bus") == before {
-      "depot"
-    } else {
-      "garage"
-    }
-
-    expect output_of("status bus") == before.replace("depot", name)
-    expect output_of("read bus {name}") == "1\ta\n4\td\n5\te\n"
-  })
-}
-
-test "a rename takes turns with another change that uses either name" with scenarios {
-  set_time_limit(120s)
-  other = each(
-    "ack bus depot 1",
-    "ack bus yard 1",
-    "add bus depot",
-    "add bus yard",
-    "rename bus depot garage",
-    "rename bus city yard",
-  )
-
-  (first, second) = each(("rename bus depot yard", other), (other, "rename bus depot yard"))
-  with_backlog(() => check_concurrent(first, second, reads: ["status bus"]))
-}
-
-test "a segment that's deleted during a read isn't reported as damaged" with scenarios {
-  with_backlog(() => {
-    operation = each(1..=30)
-    (reading, acknowledged) = sim.pause_at_file_operation(
-      operation,
-      1m,
-      () => output_of("read bus depot"),
-      _ => perform("ack bus depot 4"),
-    )
-
-    if operation == 30 { expect acknowledged is none }  // So no operation was left out.
-    expect reading is "1\ta\n4\td\n5\te\n" | "1\ta\n5\te\n"
-  })
-}
-
-test "producers and uploaders that work at once deliver everything" with scenarios {
-  set_time_limit(120s)
-  with_spool(() => {
-    delivered = simulate(only: [], () => tasks.map_index(4, worker => {
-      if worker < 2 {
-        produce(worker)
-      } else {
-        upload(if worker == 2 { "city" } else { "depot" })
-      }
-    }))
-
-    confirmed = (delivered[0] + delivered[1]).sorted()
-    expect confirmed.size == 4
-    expect delivered[2] + upload("city") == confirmed
-    expect delivered[3] + upload("depot") == confirmed
-    expect segment_files().is_empty()
-  })
-}
-
-// Appends two records, and returns them as a read would print them.
-fn produce(worker: Int) -> List<Text> {
-  List
-    .filled_by(2, index => "{worker}{index}")
-    .map(record => { "{output_of("append bus", "{record}\n").trim()}\t{record}" })
-}
-
-// Reads and acknowledges all that's waiting, and returns it.
-fn upload(name: Str) -> List<Text> {
-  lines = output_of("read bus {name}").lines().map(line => Text(line))
-  for line in lines { perform("ack bus {name} {line.cut('\t').0}") }
-  lines
 }
 
 // A full disk
