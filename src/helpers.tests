@@ -91,6 +91,11 @@ pub fn named_ids(stderr: Str, kind: Str) -> List<Int> {
 // What `seq count` prints.
 pub fn numbers_to(count: Int) -> Text { List.filled_by(count, i => "{i + 1}\n").join("") }
 
+// What `seq first step last` prints, as the arguments of an ack.
+pub fn stepped_ids(first: Int, step: Int, last: Int) -> Text {
+  List.filled_by((last - first) / step + 1, i => "{first + step * i}").join(" ")
+}
+
 pub fn letter(id: Int) -> Text { "{Char(u8('a' + id % 26))}" }
 
 pub type SmallId = Int where 1 <= it <= 9
