@@ -111,7 +111,7 @@ handled, and at the end `append` names the first one and exits with 1.
 It needs a file system whose syncs and renames survive a power cut, such as ext4. FAT won't do. The
 reserve is a file of zeros, so it holds no room on one that compresses.
 
-The engine is src/spool.stet, with its reads in src/reading.stet. Its decisions are made in
+The engine is src/spool.stet, with its parts in src/spool/. Its decisions are made in
 src/manifest.stet, src/batch.stet and src/numbered.stet.
 
 ## Limits

@@ -3,7 +3,7 @@
 // Replacing the manifest is the only way that anything takes effect, and it's atomic. So each
 // change happens completely or not at all, and a crash leaves nothing that needs repair. Records
 // are synced before the manifest lists them, and bytes that it doesn't list are never read.
-part reading
+part spool/manifest_file, spool/reading, spool/writing
 
 import bytes
 import crc
@@ -553,123 +553,6 @@ pub fn Spool.append_numbered(
 // They need no save, since loading the manifest has made it durable.
 type NothingNew { answers: List<Answer> }
 
-fn Spool.write_records(self, edit manifest: Manifest, payloads: [[u8]]) -> Span {
-  require not payloads.is_empty()
-  claim if succeeds {
-    every index, payload in payloads {
-      is_written(manifest, old manifest.last_id + 1 + index, payload)
-    }
-  }
-
-  claim if succeeds {
-    manifest.last_id == old manifest.last_id + payloads.size
-      and result.first == old manifest.last_id + 1
-      and result.last == manifest.last_id
-      and every id in result.first..=result.last {
-        manifest.holds(id) and manifest.is_new_to_all(id)
-      }
-  }
-
-  // It lists nothing that a failed write may have left.
-  claim if succeeds {
-    every Spool.write(_, piece) failed { manifest.is_unused(piece.place) }
-  }
-
-  // Only a full disk or a new segment can stop it, and never a segment that's already there.
-  claim if fails {
-    any Spool.write(_, piece) failed failure { failure.reason is :full or piece.place.at == 0 }
-  }
-
-  first = manifest.last_id + 1
-  is_open = manifest.open_segment() is some(segment) and @ends_cleanly(segment)
-  earlier = copy manifest
-  var pieces = lay_out(edit manifest, payloads, is_open)
-  if pieces[0].place.at > 0 and not @try_to_extend(pieces[0]) {
-    manifest = earlier
-    pieces = lay_out(edit manifest, payloads, is_open: false)
-  }
-
-  // That leaves the pieces that start a segment.
-  for at, piece in pieces {
-    invariant every done, written in pieces {
-      if done < at or written.place.at > 0 { has_written(written) }
-    }
-
-    if piece.place.at == 0 { @write(piece) }
-  }
-
-  Span { first, last: manifest.last_id }
-}
-
-// Adds to the open segment. Returns false if its file can't be written, though the disk isn't full.
-fn Spool.try_to_extend(self, piece: Piece) -> Bool {
-  @write(piece) catch failure {
-    if failure.reason is :full { fail failure }
-    _ = @cut(piece.place)  // The new segment may need that room.
-    return false
-  }
-
-  true
-}
-
-spec fn has_written(piece: Piece) -> Bool {
-  any Spool.write(_, written) returned _ { identical(written, piece) }
-}
-
-spec fn is_written(manifest: Manifest, id: Int, payload: [u8]) -> Bool {
-  any segment in manifest.segments {
-    any Spool.write(_, piece) returned _ { piece.stores(segment, id, payload) }
-  }
-}
-
-fn Spool.write(self, piece: Piece) {
-  claim if succeeds { io.File.write_at returned _ and io.File.sync returned _ }
-  claim before io.File.write_at(_, _, _) { not io.File.sync called }
-
-  // It changes only that segment's file, and nothing before the place.
-  claim never uses files except [
-    io.open_to_write,
-    io.File.resize,
-    io.File.write_at,
-    io.File.sync,
-    io.File.close,
-  ]
-  claim before io.open_to_write(path, _, durable) {
-    path == @segment_path(piece.place.segment) and durable
-  }
-
-  claim before io.File.resize(_, size) { size == piece.place.at and not io.File.write_at called }
-  claim before io.File.write_at(_, at, written) { at == piece.place.at and written == piece.lines }
-
-  file = io.open_to_write(@segment_path(piece.place.segment), create: piece.place.at == 0)
-
-  // Writing over what an interrupted append left isn't enough. If its sync failed, those blocks may
-  // never reach the disk until they've been cut off.
-  file.resize(piece.place.at)
-  file.write_at(piece.place.at, piece.lines)
-  sync_last(file)
-}
-
-// Syncs a file's last changes. If that fails it closes the file, since dropping it would then warn
-// of lost writes, though the caller may carry on without them.
-fn sync_last(take file: io.File) {
-  file.sync() catch failure {
-    file.close() catch _ {}
-    fail failure
-  }
-}
-
-// Returns false if the file has lost its last line feed, which would spoil the next record too, or
-// if it can't be read. Starting a new segment is always safe.
-fn Spool.ends_cleanly(self, segment: Segment) -> Bool {
-  {
-    file = @open(segment) else return false
-    file.read_exact(segment.size - 1, 1) is some(['\n'])
-  } catch io.Error(_) {
-    false
-  }
-}
-
 // Returns none if the file is missing.
 fn Spool.open(self, segment: Segment) -> io.File? {
   io.open(@segment_path(segment.ids.first)) catch io.Error { reason: :missing, .. } { return none }
@@ -681,67 +564,4 @@ fn Spool.segment_path(self, first: Id) -> Path { "{@folder}/{first.zero_pad(17)}
 // Changes take turns. Readers don't need the lock.
 fn Spool.lock(self) -> io.Lock {
   io.lock("{@folder}/") catch io.Error { reason: :missing, .. } { fail Problem.no_spool }
-}
-
-fn Spool.manifest_path(self) -> Path { "{@folder}/spool.manifest" }
-
-fn Spool.manifest_size(self) -> Int { io.stat(@manifest_path())?.size else 0 }
-
-// Returns the size that its file would have, with the checksum.
-fn size_of(manifest: Manifest) -> Int { 4 + bytes.encode(manifest).size }
-
-// Returns the spool's state, which is on the disk by the time that this returns.
-pub fn Spool.load(self) -> Manifest {
-  claim if succeeds {
-    last io.read(path, _) returned contents
-      and path == @manifest_path()
-      and has_checksum(contents)
-      and every manifest: Manifest {
-        if is_file_for(contents, manifest) { result == manifest }
-      }
-  }
-
-  claim if succeeds { io.sync(@folder) returned _ }
-  claim before io.sync(_) { io.read returned _ }
-
-  // A manifest that's damaged or can't be read is never taken for a missing one.
-  claim if fails Problem.no_spool { io.read failed io.Error { reason: :missing, .. } }
-
-  // Whatever a save wrote is accepted.
-  claim if fails Problem.damaged_manifest {
-    last io.read returned contents
-      and every manifest: Manifest { not is_file_for(contents, manifest) }
-  }
-
-  saved = io.read(@manifest_path()) catch io.Error { reason: :missing, .. } {
-    fail Problem.no_spool
-  }
-
-  // Its writer may have been killed before syncing the name. A power cut would then bring the older
-  // manifest back, after we had acted on this one.
-  io.sync(@folder)
-
-  checksum = saved.le32(0) else fail Problem.damaged_manifest
-  if checksum != crc.crc32c(0, saved[4..]) { fail Problem.damaged_manifest }
-  bytes.try_decode<Manifest>(saved[4..]) else fail Problem.damaged_manifest
-}
-
-// It borrows the lock, so no caller can save without it or after letting it go.
-fn Spool.save(self, _lock: io.Lock, manifest: Manifest) {
-  claim if succeeds { io.save(durable: true) returned _ }
-  claim never uses files except [io.save]
-  claim before io.save(path, contents, _) {
-    path == @manifest_path() and is_file_for(contents, manifest)
-  }
-
-  body = bytes.encode(manifest)
-  io.save(@manifest_path(), concat([crc.crc32c(0, body).le_bytes(), body]))
-}
-
-spec fn is_file_for(contents: [u8], manifest: Manifest) -> Bool {
-  has_checksum(contents) and bytes.spells(contents[4..], manifest)
-}
-
-spec fn has_checksum(contents: [u8]) -> Bool {
-  contents.size >= 4 and little_endian(contents[..4]) == crc.crc32c_of(0, contents[4..])
 }
