@@ -21,7 +21,8 @@ claim never uses files except [
   Spool.delete_segment,
   Spool.cut,
   file_changes.remove_temps,
-  Spool.keep_reserve,
+  Spool.grow_reserve,
+  Spool.trim_reserve,
   Spool.give_up_reserve,
 ]
 

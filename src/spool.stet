@@ -89,7 +89,7 @@ pub fn Spool.rename_uploader(self, old_name: Name, new_name: Name, edit bad_file
     if new_name == old_name { fail SameName {} }
 
     // No ack frees the room that a name takes, so it gets none of the reserve's spare step.
-    if new_name.size > old_name.size { @reserve_for_growth(manifest, reserve_step, edit met) }
+    if new_name.size > old_name.size { @leave_room_to_drain(manifest, reserve_step, edit met) }
   }) catch SameName(_) {}
 }
 
@@ -116,21 +116,19 @@ pub fn Spool.acknowledge(self, name: Name, spans: [Span], edit bad_files: BadFil
   }
 
   // One that names only the oldest waiting records is never held back to keep room for others.
-  claim before Spool.keep_reserve(_) {
-    Spool.save called
-      or (last Spool.load returned loaded
-        and loaded.uploaders.get(name) is some(acknowledged)
-        and skips_a_record(spans, acknowledged))
-  }
+  claim before Spool.grow_reserve(_) { Spool.save called or is_out_of_order(name, spans) }
+  claim before Spool.make_reserve_whole(_) { Spool.save called }
 
   @change(edit bad_files, (edit manifest, edit _) => manifest.acknowledge(name, spans))
 }
 
-// Whether the spans name a record, but not an older one that's still waiting.
-spec fn skips_a_record(spans: [Span], acknowledged: IdSet) -> Bool {
-  any span in spans {
-    any id in 1..span.last { not acknowledged.has(id) and not is_among(spans, id) }
-  }
+// Whether the spans name a record, but not an older one that the uploader is still waiting for.
+spec fn is_out_of_order(name: Name, spans: [Span]) -> Bool {
+  last Spool.load returned loaded
+    and loaded.uploaders.get(name) is some(acknowledged)
+    and any span in spans {
+      any id in 1..span.last { not acknowledged.has(id) and not is_among(spans, id) }
+    }
 }
 
 // Returns once the source would stay forgotten after a power cut.
@@ -188,7 +186,7 @@ pub fn Spool.append(self, payloads: [[u8]], edit bad_files: BadFiles) -> Span {
   }
 
   @change(edit bad_files, (edit manifest, edit met) => {
-    @fit_reserve(manifest, @manifest_size(), edit met)
+    @make_reserve_whole(manifest, @manifest_size(), edit met)
     @write_records(edit manifest, payloads)
   })
 }
@@ -257,12 +255,12 @@ pub fn Spool.append_numbered(
     sifted = sift(lines, manifest.numbers_of(source), manifest.last_id)
     if sifted.fresh.is_empty() { fail NothingNew { answers: sifted.answers } }
 
-    @fit_reserve(manifest, @manifest_size(), edit met)
+    @make_reserve_whole(manifest, @manifest_size(), edit met)
     _ = @write_records(edit manifest, sifted.fresh.map(record => record.payload))
     manifest.add_numbers(source, sifted.fresh.map(record => record.span()))
 
     // No ack frees the room that numbers take, so they get none of the reserve's spare step.
-    @reserve_for_growth(manifest, reserve_step, edit met)
+    @leave_room_to_drain(manifest, reserve_step, edit met)
     sifted.answers
   }) catch NothingNew(unchanged) {
     unchanged.answers

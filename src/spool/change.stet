@@ -17,8 +17,8 @@ fn Spool.change<T: Owned, E>(
   }
 
   // However it ends, it tries to take back any room that it gave up.
-  claim after Spool.give_up_reserve returned _ { Spool.keep_reserve called }
-  claim after Spool.give_up_reserve failed { Spool.keep_reserve called }
+  claim after Spool.give_up_reserve returned _ { has_tried_to_restore_reserve() }
+  claim after Spool.give_up_reserve failed { has_tried_to_restore_reserve() }
 
   lock = @lock()
   loaded = @load()
@@ -43,13 +43,21 @@ fn Spool.change<T: Owned, E>(
 
     @sweep(lock, manifest, edit bad_files)
   } catch failure {
-    @keep_reserve(held, edit bad_files) catch _ {}  // The first failure is the one to report.
+    @grow_reserve(held, edit bad_files) catch _ {}  // The first failure is the one to report.
     fail failure
   }
 
   // The change is saved either way. Without a whole reserve, it's the next append that's refused.
-  @fit_reserve(manifest, size_of(manifest), edit bad_files) catch io.Error { reason: :full, .. } {}
+  @make_reserve_whole(
+    manifest,
+    size_of(manifest),
+    edit bad_files,
+  ) catch io.Error { reason: :full, .. } {}
   outcome
+}
+
+spec fn has_tried_to_restore_reserve() -> Bool {
+  Spool.grow_reserve called or Spool.make_reserve_whole called
 }
 
 // Does all of a change but its save, so none of it has taken effect, and it can be done again.
@@ -65,7 +73,7 @@ inline fn Spool.prepare<T, E>(
 
   // The room for cursors to move has been set aside already.
   if not manifest.has_only_drained(loaded) {
-    @reserve_for_growth(manifest, spare_bytes, edit bad_files)
+    @leave_room_to_drain(manifest, spare_bytes, edit bad_files)
   }
 
   outcome
@@ -87,7 +95,7 @@ inline fn Spool.save_with_reserve(
     is_freed = @give_up_reserve(part, edit bad_files)
     @save(lock, manifest) catch failure {
       if failure.reason is not :full or not is_freed or part >= held { fail failure }
-      @keep_reserve(held, edit bad_files)  // This fails if the room has been taken.
+      @grow_reserve(held, edit bad_files)  // This fails if the room has been taken.
 
       // The room was there, but wasn't enough. A disk that's out of inodes needs the whole file.
       part *= 2

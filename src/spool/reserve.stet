@@ -1,4 +1,5 @@
-// The reserve, which holds room so that a full disk can still drain.
+// The reserve, which is a file of zeros that holds room so that a full disk can still drain. Only
+// an acknowledgment frees space, and it needs room for a new manifest first.
 part of spool
 
 const reserve_step = 131_072
@@ -9,32 +10,35 @@ const spare_bytes = 16_384
 // A cursor is saved as a run such as 1-72057594037927936, with a few bytes around it.
 const cursor_bytes = 24
 
-// Only an acknowledgment frees space, and it needs room for a new manifest first. This is the most
-// that acknowledgments in order can need, after a manifest of this size. Each cursor counts twice,
-// since it grows in both the saved manifest and the next.
+// The most room that acknowledgments in order can need, after a manifest of this size. Each cursor
+// counts twice, since it grows in both the saved manifest and the next.
 fn room_to_drain(manifest: Manifest, size: Int) -> Int {
   size + 2 * cursor_bytes * manifest.uploaders.size
 }
 
 // On a full disk, a larger manifest takes its extra room from the reserve. This fails unless what's
 // left would still let the spool drain in order, with `spare` bytes over.
-fn Spool.reserve_for_growth(self, manifest: Manifest, spare: Int, edit bad_files: BadFiles) {
+fn Spool.leave_room_to_drain(self, manifest: Manifest, spare: Int, edit bad_files: BadFiles) {
   size = size_of(manifest)
   growth = size - @manifest_size()
   if growth > 0 {
-    @keep_reserve(growth + room_to_drain(manifest, size) + spare, edit bad_files)
+    @grow_reserve(growth + room_to_drain(manifest, size) + spare, edit bad_files)
   }
 }
 
-// So that a full disk can still drain, a file of zeros holds the room for that, with at least one
-// step to spare. This makes it whole for a manifest of this size, and cuts off any more.
-fn Spool.fit_reserve(self, manifest: Manifest, size: Int, edit bad_files: BadFiles) {
+// Grows or trims the reserve to its whole size, which is the room to drain after a manifest of this
+// size, with at least one step to spare.
+fn Spool.make_reserve_whole(self, manifest: Manifest, size: Int, edit bad_files: BadFiles) {
+  claim if fails { fails io.Error { reason: :full, .. } }
+
   whole = (room_to_drain(manifest, size) + reserve_step).round_up(reserve_step)
-  @keep_reserve(whole, edit bad_files, may_cut: true)
+  held = @reserve_size() catch failure { return pass_over_reserve(failure, edit bad_files) }
+  if held < whole { @grow_reserve(whole, edit bad_files) }
+  if held > whole { @trim_reserve(whole, edit bad_files) }
 }
 
-// Grows the reserve to `size`.
-fn Spool.keep_reserve(self, size: Int, edit bad_files: BadFiles, may_cut: Bool = false) {
+// Grows the reserve to `size`, unless it's that large already.
+fn Spool.grow_reserve(self, size: Int, edit bad_files: BadFiles) {
   claim if fails { fails io.Error { reason: :full, .. } }
   claim never uses files except [
     files.read,
@@ -42,7 +46,6 @@ fn Spool.keep_reserve(self, size: Int, edit bad_files: BadFiles, may_cut: Bool =
     io.File.write_at,
     io.File.sync,
     io.File.close,
-    io.File.resize,
   ]
   claim before io.open_to_write(path, _, _) { path == @reserve_path() }
 
@@ -62,9 +65,20 @@ fn Spool.keep_reserve(self, size: Int, edit bad_files: BadFiles, may_cut: Bool =
       }
 
       sync_last(file)
-    } else if may_cut and held > size {
-      io.open_to_write(@reserve_path(), create: false).resize(size)
     }
+  } catch failure {
+    pass_over_reserve(failure, edit bad_files)
+  }
+}
+
+// Cuts off the room that only a larger manifest needed.
+fn Spool.trim_reserve(self, size: Int, edit bad_files: BadFiles) {
+  claim if fails { fails io.Error { reason: :full, .. } }
+  claim never uses files except [io.open_to_write, io.File.resize]
+  claim before io.open_to_write(path, _, _) { path == @reserve_path() }
+
+  {
+    io.open_to_write(@reserve_path(), create: false).resize(size)
   } catch failure {
     pass_over_reserve(failure, edit bad_files)
   }
