@@ -29,12 +29,15 @@ claim never uses files except [
 // Only a sweep deletes segments, and only a change sweeps.
 claim never uses io.remove except [Spool.delete_segment, Spool.give_up_reserve]
 claim never uses Spool.delete_segment except [Spool.sweep]
-claim never uses Spool.sweep except [Spool.change]
+claim never uses Spool.sweep except [Spool.take_turn, Spool.change]
 
 // Freeing what an append left never cuts off a confirmed record.
-claim before Spool.cut(_, place) inside Spool.change {
-  last Spool.load returned loaded and loaded.is_unused(place)
-}
+claim before Spool.cut(_, place) inside Spool.add_uploader,
+  Spool.rename_uploader,
+  Spool.acknowledge,
+  Spool.forget,
+  Spool.append,
+  Spool.append_numbered { last Spool.load returned loaded and loaded.is_unused(place) }
 
 // Only an append writes to segments or lists new records, and only an ack acknowledges any.
 claim never uses Spool.write except [Spool.append, Spool.append_numbered]
@@ -49,22 +52,32 @@ claim never uses Manifest.forget except [Spool.forget]
 claim never uses Manifest.rename_uploader except [Spool.rename_uploader]
 
 // What's saved was worked out under one hold of the lock, so it can't undo another command's work.
-claim before Spool.save(_, _, _) inside Spool.create, Spool.change {
-  Spool.lock.calls.size == 1 and Spool.load called
-}
+claim before Spool.lock(_) inside Spool.create, Spool.take_turn { not Spool.load called }
 
-claim before Spool.lock(_) inside Spool.create, Spool.change { not Spool.load called }
+claim before Spool.save(_, _, _) inside Spool.create,
+  Spool.add_uploader,
+  Spool.rename_uploader,
+  Spool.acknowledge,
+  Spool.forget,
+  Spool.append,
+  Spool.append_numbered { Spool.lock.calls.size == 1 and Spool.load called }
 
 // No command saves a manifest that loses anything. An empty one is saved only in a folder that has
 // neither a manifest nor segments.
-claim before Spool.save(manifest: saved) inside Spool.create, Spool.change {
-  (last Spool.load returned loaded
-      and saved.preserves_records(loaded)
-      and (saved.preserves_uploaders(loaded)
-        or (last Manifest.rename_uploader(_, old_name, new_name) returned _
-          and saved.renames(loaded, old_name, new_name))))
-    or (Spool.load failed Problem.no_spool and last Spool.segments_on_disk returned [])
-}
+claim before Spool.save(manifest: saved) inside Spool.create,
+  Spool.add_uploader,
+  Spool.rename_uploader,
+  Spool.acknowledge,
+  Spool.forget,
+  Spool.append,
+  Spool.append_numbered {
+    (last Spool.load returned loaded
+        and saved.preserves_records(loaded)
+        and (saved.preserves_uploaders(loaded)
+          or (last Manifest.rename_uploader(_, old_name, new_name) returned _
+            and saved.renames(loaded, old_name, new_name))))
+      or (Spool.load failed Problem.no_spool and last Spool.segments_on_disk returned [])
+  }
 
 // Queues records on disk until every uploader has acknowledged them.
 type Command =

@@ -58,7 +58,8 @@ pub fn Spool.add_uploader(self, name: Name, edit bad_files: BadFiles) {
     last Spool.load returned loaded and identical(saved.sources, loaded.sources)
   }
 
-  @change(edit bad_files, (edit manifest, edit _) => manifest.add_uploader(name))
+  turn = @take_turn(edit bad_files)
+  @change(turn, :other, edit bad_files, (edit manifest) => manifest.add_uploader(name))
 }
 
 // Returns once the new name would survive a power cut.
@@ -84,17 +85,14 @@ pub fn Spool.rename_uploader(self, old_name: Name, new_name: Name, edit bad_file
       }
   }
 
-  @change(edit bad_files, (edit manifest, edit met) => {
+  turn = @take_turn(edit bad_files)
+  if new_name == old_name and turn.loaded.uploaders.has(old_name) { return }
+
+  kind: ChangeKind = if new_name.size > old_name.size { :longer_name } else { :other }
+  @change(turn, kind, edit bad_files, (edit manifest) => {
     manifest.rename_uploader(old_name, new_name)
-    if new_name == old_name { fail SameName {} }
-
-    // No ack frees the room that a name takes, so it gets none of the reserve's spare step.
-    if new_name.size > old_name.size { @leave_room_to_drain(manifest, reserve_step, edit met) }
-  }) catch SameName(_) {}
+  })
 }
-
-// This ends a rename that has nothing to save, so that a full disk can't fail it.
-type SameName {}
 
 // Returns once the acknowledgments would survive a power cut.
 pub fn Spool.acknowledge(self, name: Name, spans: [Span], edit bad_files: BadFiles) {
@@ -119,7 +117,8 @@ pub fn Spool.acknowledge(self, name: Name, spans: [Span], edit bad_files: BadFil
   claim before Spool.grow_reserve(_) { Spool.save called or is_out_of_order(name, spans) }
   claim before Spool.make_reserve_whole(_) { Spool.save called }
 
-  @change(edit bad_files, (edit manifest, edit _) => manifest.acknowledge(name, spans))
+  turn = @take_turn(edit bad_files)
+  @change(turn, :other, edit bad_files, (edit manifest) => manifest.acknowledge(name, spans))
 }
 
 // Whether the spans name a record, but not an older one that the uploader is still waiting for.
@@ -144,7 +143,8 @@ pub fn Spool.forget(self, source: Name, edit bad_files: BadFiles) {
       and saved.last_id == loaded.last_id
   }
 
-  @change(edit bad_files, (edit manifest, edit _) => manifest.forget(source))
+  turn = @take_turn(edit bad_files)
+  @change(turn, :other, edit bad_files, (edit manifest) => manifest.forget(source))
 }
 
 // Stores all of the payloads or none, and returns their ids once they would survive a power cut.
@@ -185,10 +185,13 @@ pub fn Spool.append(self, payloads: [[u8]], edit bad_files: BadFiles) -> Span {
     last Spool.load returned loaded and loaded.is_unused(piece.place)
   }
 
-  @change(edit bad_files, (edit manifest, edit met) => {
-    @make_reserve_whole(manifest, @manifest_size(), edit met)
+  turn = @take_turn(edit bad_files)
+  stored = Span { first: turn.loaded.last_id + 1, last: turn.loaded.last_id + payloads.size }
+  @change(turn, :records, edit bad_files, (edit manifest) => {
     @write_records(edit manifest, payloads)
   })
+
+  stored
 }
 
 // Stores the lines whose numbers are new to the source, all or none, and answers each line once
@@ -250,26 +253,20 @@ pub fn Spool.append_numbered(
   // Once it has found that nothing is new, it can't fail, as it would if it needed room.
   claim if last sift returned sifted and sifted.fresh.is_empty() { succeeds }
 
+  turn = @take_turn(edit bad_files)
+  sifted = sift(lines, turn.loaded.numbers_of(source), turn.loaded.last_id)
+
+  // Repeats need no save, since loading the manifest has made it durable.
+  if sifted.fresh.is_empty() { return sifted.answers }
+
   // The records and their numbers are saved in one manifest, so no crash can part them.
-  @change(edit bad_files, (edit manifest, edit met) => {
-    sifted = sift(lines, manifest.numbers_of(source), manifest.last_id)
-    if sifted.fresh.is_empty() { fail NothingNew { answers: sifted.answers } }
-
-    @make_reserve_whole(manifest, @manifest_size(), edit met)
-    _ = @write_records(edit manifest, sifted.fresh.map(record => record.payload))
+  @change(turn, :numbered_records, edit bad_files, (edit manifest) => {
+    @write_records(edit manifest, sifted.fresh.map(record => record.payload))
     manifest.add_numbers(source, sifted.fresh.map(record => record.span()))
+  })
 
-    // No ack frees the room that numbers take, so they get none of the reserve's spare step.
-    @leave_room_to_drain(manifest, reserve_step, edit met)
-    sifted.answers
-  }) catch NothingNew(unchanged) {
-    unchanged.answers
-  }
+  sifted.answers
 }
-
-// This ends a change before it writes anything, so that repeats are answered even on a full disk.
-// They need no save, since loading the manifest has made it durable.
-type NothingNew { answers: List<Answer> }
 
 // Returns none if the file is missing.
 fn Spool.open(self, segment: Segment) -> io.File? {

@@ -1,7 +1,7 @@
 // Writes a batch's records to their segments' files.
 part of spool
 
-fn Spool.write_records(self, edit manifest: Manifest, payloads: [[u8]]) -> Span {
+fn Spool.write_records(self, edit manifest: Manifest, payloads: [[u8]]) {
   require not payloads.is_empty()
   claim if succeeds {
     every index, payload in payloads {
@@ -11,11 +11,15 @@ fn Spool.write_records(self, edit manifest: Manifest, payloads: [[u8]]) -> Span 
 
   claim if succeeds {
     manifest.last_id == old manifest.last_id + payloads.size
-      and result.first == old manifest.last_id + 1
-      and result.last == manifest.last_id
-      and every id in result.first..=result.last {
+      and every id in old manifest.last_id + 1..=manifest.last_id {
         manifest.holds(id) and manifest.is_new_to_all(id)
       }
+  }
+
+  claim if succeeds {
+    identical(manifest.uploaders, old manifest.uploaders)
+      and identical(manifest.sources, old manifest.sources)
+      and manifest.preserves_records(old manifest)
   }
 
   // It lists nothing that a failed write may have left.
@@ -28,7 +32,6 @@ fn Spool.write_records(self, edit manifest: Manifest, payloads: [[u8]]) -> Span 
     any Spool.write(_, piece) failed failure { failure.reason is :full or piece.place.at == 0 }
   }
 
-  first = manifest.last_id + 1
   is_open = manifest.open_segment() is some(segment) and @ends_cleanly(segment)
   earlier = copy manifest
   var pieces = lay_out(edit manifest, payloads, is_open)
@@ -45,8 +48,6 @@ fn Spool.write_records(self, edit manifest: Manifest, payloads: [[u8]]) -> Span 
 
     if piece.place.at == 0 { @write(piece) }
   }
-
-  Span { first, last: manifest.last_id }
 }
 
 // Adds to the open segment. Returns false if its file can't be written, though the disk isn't full.
