@@ -16,13 +16,9 @@ fn Spool.take_turn(self, edit bad_files: BadFiles) -> Turn {
   }
 
   lock = @lock()
-  loaded = @load()
-
-  // After a crash or a failed append, this may free the space that the change needs.
-  @sweep(lock, loaded, edit bad_files)
-  proof loaded.ends_are_unused()
-  if loaded.segments.last() is some(segment) { _ = @cut(segment.end()) }
-  Turn { lock, loaded }
+  turn = Turn { lock, loaded: @load() }
+  @free_usual_leftovers(turn, edit bad_files)
+  turn
 }
 
 // How much room each kind of change has to leave. Records are written only beside a whole reserve.
@@ -54,7 +50,7 @@ fn Spool.change<E>(
   claim after Spool.give_up_reserve failed { has_tried_to_restore_reserve() }
 
   manifest = @prepare(turn.loaded, kind, edit bad_files, apply) catch io.Error(failure) {
-    if failure.reason is not :full or not @free_leftovers(turn.lock, turn.loaded) { fail failure }
+    if failure.reason is not :full or not @free_rare_leftovers(turn) { fail failure }
     @prepare(turn.loaded, kind, edit bad_files, apply)
   }
 
@@ -116,7 +112,7 @@ fn Spool.save_with_reserve(
   edit bad_files: BadFiles,
 ) {
   var part = size_of(manifest) + spare_bytes
-  if held < part { _ = @free_leftovers(turn.lock, turn.loaded) }
+  if held < part { _ = @free_rare_leftovers(turn) }
   loop {
     is_freed = @give_up_reserve(part, edit bad_files)
     @save(turn.lock, manifest) catch failure {

@@ -1,5 +1,31 @@
-// Frees what the manifest doesn't list.
+// Frees the room of what the manifest doesn't list. None of that is ever read, so freeing it can
+// wait for a later change, and a crash needs no repair. It's done at three points:
+// - As a turn begins, `free_usual_leftovers` frees what a failed or killed append usually leaves.
+// - If the change then lacks room, `free_rare_leftovers` looks for the rest. That's when the disk
+//   is full before the save, or the save needs more than the reserve has.
+// - After the save, `sweep` deletes the segments that the change has released.
 part of spool
+
+// Deletes the segments that aren't listed, and cuts the last one back to its confirmed bytes.
+fn Spool.free_usual_leftovers(self, turn: Turn, edit bad_files: BadFiles) {
+  @sweep(turn.lock, turn.loaded, edit bad_files)
+  proof turn.loaded.ends_are_unused()
+  if turn.loaded.segments.last() is some(segment) { _ = @cut(segment.end()) }
+}
+
+// Frees any draft of the manifest, and the bytes left in segments that have since been closed. That
+// takes a look at every file, so it waits for a full disk. Returns whether it freed any.
+fn Spool.free_rare_leftovers(self, turn: Turn) -> Bool {
+  var is_freed = (file_changes.remove_temps(@folder) catch _ { 0 }) > 0
+
+  // The last segment was cut as the turn began, and may now end in this change's own records.
+  for at in 0..turn.loaded.segments.size - 1 {
+    proof turn.loaded.ends_are_unused()
+    if @cut(turn.loaded.segments[at].end()) { is_freed = true }
+  }
+
+  is_freed
+}
 
 // Deletes the segments that a saved manifest doesn't list. Each was either released, or begun by an
 // append that never finished. Only the lock tells that from one that's still going on.
@@ -29,19 +55,6 @@ fn Spool.sweep(self, _lock: io.Lock, manifest: Manifest, edit bad_files: BadFile
       if first > manifest.last_id { _ = @cut(Place { segment: first, at: 0 }) }
     }
   }
-}
-
-// Frees the rarer things that an unfinished change leaves: a draft of the manifest, and bytes in a
-// segment that has since been closed. That takes a look at every file, so it waits for a full disk.
-// Returns whether it freed any.
-fn Spool.free_leftovers(self, _lock: io.Lock, loaded: Manifest) -> Bool {
-  var is_freed = (file_changes.remove_temps(@folder) catch _ { 0 }) > 0
-  for at in 0..loaded.segments.size - 1 {
-    proof loaded.ends_are_unused()
-    if @cut(loaded.segments[at].end()) { is_freed = true }
-  }
-
-  is_freed
 }
 
 // Cuts off what a segment's file has from this place on, and returns whether that freed anything.
