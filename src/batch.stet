@@ -78,7 +78,7 @@ pub fn lay_out(edit manifest: Manifest, payloads: [[u8]], is_open: Bool) -> List
     line = records.encode(first + index, payload)
     place = manifest.append(line.size, may_extend: is_open or index > 0)
     if index == 0 or place.segment == manifest.last_id { pieces.push(Piece { place, lines: [] }) }
-    proof records.adding_a_line(pieces[pieces.size - 1].lines, line, first + index, payload)
+    proof records.joining(pieces[pieces.size - 1].lines, line)
     pieces[pieces.size - 1].lines.extend(line)
     prove pieces[pieces.size - 1].stores(
       manifest.segments[manifest.segments.size - 1],

@@ -34,7 +34,7 @@ pub Span is FromText {
 pub fn list_text(spans: [Span]) -> Text { spans.map(span => span.text()).join(" ") }
 
 pub spec fn is_among(spans: [Span], id: Int) -> Bool {
-  any span in spans { span.first <= id <= span.last }
+  any span in spans { span.has(id) }
 }
 
 // A set is kept as runs of consecutive ids, so its size depends only on how many gaps it has.
@@ -116,9 +116,7 @@ pub fn IdSet.highest(self) -> Size {
 
 // Returns the ids of `range` that the set doesn't have, in order.
 pub fn IdSet.gaps_in(self, range: Span) -> List<Span> {
-  claim every id: Int {
-    is_among(result, id) == (range.first <= id <= range.last and not @has(id))
-  }
+  claim every id: Int { is_among(result, id) == (range.has(id) and not @has(id)) }
 
   claim every j in 0..result.size {
     every i in 0..j { result[i].last < result[j].first }

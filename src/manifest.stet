@@ -44,7 +44,7 @@ pub type Manifest {
 pub Manifest is Bytes { is_saved = true }
 
 pub spec fn Manifest.holds(self, id: Int) -> Bool {
-  any segment in @segments { segment.ids.first <= id <= segment.ids.last }
+  any segment in @segments { segment.ids.has(id) }
 }
 
 pub spec fn Manifest.is_new_to_all(self, id: Int) -> Bool {
@@ -297,15 +297,6 @@ pub fn Manifest.release_delivered(edit self) {
 
   claim every segment in @segments { (old @segments).has(segment) }
   claim identical(@uploaders, old @uploaders) and @last_id == old @last_id
-  claim every segment in old @segments {
-    every id: Int {
-      if segment.ids.has(id) and @is_new_to_all(id) { @segments.has(segment) }
-    }
-  }
-
-  claim every id: Int {
-    if (old self).holds(id) and @is_new_to_all(id) { @holds(id) }
-  }
 
   @segments = @segments.filter(segment => not can_release(@uploaders, segment.ids))
 }

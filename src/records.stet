@@ -17,6 +17,7 @@ pub fn encode(id: Id, payload: [u8]) -> List<u8> {
   // It's one whole line, which reads back as this record.
   claim result.last() == '\n' and not result[..result.size - 1].has('\n')
   claim is_line_for(result[..result.size - 1], id, payload)
+  claim has_record(result, id, payload)
 
   body = concat(["{id}\t", payload])
   checksum = crc.crc32c(0, body)
@@ -48,19 +49,6 @@ pub spec fn has_record(contents: [u8], id: Int, payload: [u8]) -> Bool {
 
 pub spec fn lacks_record(contents: [u8], id: Int) -> Bool {
   every payload: List<u8> { not has_record(contents, id, payload) }
-}
-
-// After whole lines, one more adds its record and keeps theirs.
-pub proof fn adding_a_line(lines: [u8], line: [u8], id: Int, payload: [u8]) {
-  require lines.is_empty() or lines.last() == '\n'
-  require line.last() == '\n', not line[..line.size - 1].has('\n')
-  require is_line_for(line[..line.size - 1], id, payload)
-  claim has_record(lines + line, id, payload)
-  claim every earlier: Int {
-    every kept: List<u8> {
-      if has_record(lines, earlier, kept) { has_record(lines + line, earlier, kept) }
-    }
-  }
 }
 
 // Whether each record of `lines` is in `contents` too.
@@ -104,7 +92,7 @@ pub spec fn has_stretch(contents: [u8], at: Int, stretch: [u8]) -> Bool {
 }
 
 // What follows whole lines neither spoils their records nor makes up any.
-proof fn joining(lines: [u8], rest: [u8]) {
+pub proof fn joining(lines: [u8], rest: [u8]) {
   require is_whole(lines)
   claim every id: Int {
     every payload: List<u8> {
