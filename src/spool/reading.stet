@@ -99,53 +99,98 @@ fn Spool.read_segments<E>(
 
     if waiting.is_empty() { continue }
 
-    found = @contents(segment) catch reason {
-      unreadable.extend(waiting)
-      reasons.push(reason)
-      continue
-    }
-
-    contents = found else {
+    contents = @contents(segment) else {
       // Unless it was acknowledged and deleted while we were reading, it has been lost.
       if @still_lists(segment) { damaged.extend(waiting) }
       continue
     }
 
-    payloads = records.payloads(contents.lines, segment.ids)
-    unreadable_before = unreadable.size
-    prove every span in waiting {
-      is_among(waiting, span.first) and is_among(waiting, span.last)
-    }
-
-    for index, span in waiting {
-      spec first = waiting.get(index)?.first else segment.ids.last + 1
-
-      invariant count == deliver.calls.size and (limit is not some(most) or count <= most)
-      invariant is_read_before(first, manifest, acknowledged, after, limit, damaged, unreadable)
-
-      for id in span.first..span.last + 1 {
-        invariant count == deliver.calls.size and (limit is not some(most) or count <= most)
-        invariant is_read_before(id, manifest, acknowledged, after, limit, damaged, unreadable)
-
-        prove is_among(waiting, id)
-        if count == limit { break }
-        if payloads[id - segment.ids.first] is some(payload) {
-          deliver(id, payload, hand_out)
-          count += 1
-        } else if contents.failure is none {
-          damaged.push(Span { first: id, last: id })
-        } else {
-          unreadable.push(Span { first: id, last: id })
-        }
-      }
-    }
-
-    if unreadable.size > unreadable_before and contents.failure is some(reason) {
-      reasons.push(reason)
+    remaining = limit.map(most => most - count)
+    delivery = deliver_intact(contents.lines, segment.ids, waiting, remaining, hand_out)
+    count += delivery.count
+    if contents.failure is some(reason) {
+      unreadable.extend(delivery.missed)
+      if not delivery.missed.is_empty() { reasons.push(reason) }
+    } else {
+      damaged.extend(delivery.missed)
     }
   }
 
   PassedOver { damaged: IdSet.of(damaged), unreadable: IdSet.of(unreadable), reasons }
+}
+
+// How many of a segment's waiting records were handed out, and which had no intact line.
+data Delivery { count: Size, missed: List<Span> }
+
+// Hands out the waiting records that these lines have intact, and stops after `limit` of them.
+fn deliver_intact<E>(
+  lines: [u8],
+  ids: Span,
+  waiting: [Span],
+  limit: Int?,
+  hand_out: fn(Id, [u8]) fails E,
+) -> Delivery {
+  proved require limit is not some(most) or most > 0
+  proved require every span in waiting { ids.has(span.first) and ids.has(span.last) }
+  proved require every j in 0..waiting.size {
+    every i in 0..j { waiting[i].last < waiting[j].first }
+  }
+
+  claim fails == deliver failed
+  claim if succeeds {
+    is_delivered_before(ids.last + 1, lines, waiting, limit, result.count, result.missed)
+  }
+
+  // A file that gave nothing is passed over without a step for each of its records.
+  if lines.is_empty() { return Delivery { count: 0, missed: waiting } }
+
+  payloads = records.payloads(lines, ids)
+  var count = 0, missed = List<Span>()
+  for index, span in waiting {
+    spec first = waiting.get(index)?.first else ids.last + 1
+
+    invariant is_delivered_before(first, lines, waiting, limit, count, missed)
+
+    for id in span.first..span.last + 1 {
+      invariant is_delivered_before(id, lines, waiting, limit, count, missed)
+
+      prove is_among(waiting, id)
+      if count == limit { return Delivery { count, missed } }
+      if payloads[id - ids.first] is some(payload) {
+        deliver(id, payload, hand_out)
+        count += 1
+      } else {
+        missed.push(Span { first: id, last: id })
+      }
+    }
+  }
+
+  Delivery { count, missed }
+}
+
+// Whether each waiting record before `next` was handed out, is past the limit or has been missed
+// for want of an intact line.
+spec fn is_delivered_before(
+  next: Int,
+  lines: [u8],
+  waiting: [Span],
+  limit: Int?,
+  count: Int,
+  missed: [Span],
+) -> Bool {
+  count == deliver.calls.size
+    and (limit is not some(most) or count <= most)
+    and all_delivered_before(next)
+    and every id: Int {
+      if is_among(missed, id) {
+        is_among(waiting, id) and id < next and records.lacks_record(lines, id)
+      } else {
+        not is_among(waiting, id)
+          or id >= next
+          or (any deliver(delivered, _, _) returned _ { delivered == id })
+          or (count == limit and all_delivered_before(id))
+      }
+    }
 }
 
 // A claim can't name the calls of a parameter, so every record goes out through here.
@@ -196,12 +241,11 @@ spec fn was_damaged(id: Int) -> Bool {
 
 // The disk failed to open or read its segment's file, and no line that it did give is the record.
 spec fn was_unreadable(id: Int) -> Bool {
-  (any Spool.contents(_, segment) failed { segment.ids.has(id) })
-    or any Spool.contents(_, segment) returned some(contents) {
-      segment.ids.has(id)
-        and contents.failure is not none
-        and records.lacks_record(contents.lines, id)
-    }
+  any Spool.contents(_, segment) returned some(contents) {
+    segment.ids.has(id)
+      and contents.failure is not none
+      and records.lacks_record(contents.lines, id)
+  }
 }
 
 fn Spool.still_lists(self, segment: Segment) -> Bool {
@@ -214,24 +258,21 @@ fn Spool.still_lists(self, segment: Segment) -> Bool {
   @load().segments.any(kept => kept.ids.first == segment.ids.first)
 }
 
-// As many of a segment's confirmed bytes as its file has. If reading them failed, it's just the
-// lines that are clear of bad blocks.
+// As many of a segment's confirmed bytes as its file has. If opening or reading it failed, it's
+// just the lines that could be read, which may be none.
 data Contents { lines: List<u8>, failure: io.Error? = none }
 
-// Returns none if the segment's file is missing.
+// Returns none if the segment's file is missing. Any other failure is a part of the contents.
 fn Spool.contents(self, segment: Segment) -> Contents? {
   claim never uses files except [files.read]
   claim before io.open(path) { path == @segment_path(segment.ids.first) }
-  claim if succeeds and result is none { io.open failed io.Error { reason: :missing, .. } }
-  claim if fails { io.open failed or io.File.read_at failed }
-  claim if succeeds and result is some(found) {
-    (found.failure is none) == io.File.read_at never failed
+  claim if result is none { io.open failed io.Error { reason: :missing, .. } }
+  claim if result is some(found) {
+    (found.failure is none) == (io.open never failed and io.File.read_at never failed)
   }
 
   claim every stored: List<u8> {
-    if succeeds
-        and result is some(found)
-        and io.holds(@segment_path(segment.ids.first).display(), stored) {
+    if result is some(found) and io.holds(@segment_path(segment.ids.first).display(), stored) {
       confirmed = stored[..min(stored.size, segment.size)]
       if found.failure is none {
         found.lines == confirmed
@@ -241,9 +282,10 @@ fn Spool.contents(self, segment: Segment) -> Contents? {
     }
   }
 
-  file = try @open(segment)
+  file = try (@open(segment) catch failure { return Contents { lines: [], failure } })
   lines = read_part(file, 0, segment.size) catch failure {
-    if segment.size <= block_bytes { fail failure }
+    // If it has just one block, that one is bad, and there are no others to read around it.
+    if segment.size <= block_bytes { return Contents { lines: [], failure } }
     return Contents { lines: readable_lines(file, segment.size), failure }
   }
 
