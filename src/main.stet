@@ -3,8 +3,8 @@ import cli
 import file_changes
 import io
 import system
-import tasks
 import ./ids { IdSet, Span, list_text }
+import ./input { Input, usual_wait }
 import ./manifest { Manifest, Name, Refusal, SegmentLimit }
 import ./numbered { Answer }
 import ./spool { BadFiles, PassedOver, Problem, Spool }
@@ -157,61 +157,50 @@ type BadInput { first_refused_line: Int?, is_unfinished: Bool }
 
 // Stores lines as they arrive, so that a producer can keep its pipe open all day.
 fn append_input(spool: Spool, source: Name?, edit warnings: Warnings) {
-  claim before confirm(stored) { last Spool.append returned stored }
-
   _ = spool.load()  // A wrong folder is reported before the first line comes.
 
-  var input = io.stdin(), unfinished = 0, wait = batch_wait
-  var line_count = 0, first_refused_line: Int? = none
-  while input.fill(unfinished + 1) > unfinished {
-    gather(edit input, wait)
-    if input.buffered()[unfinished..].find_last('\n') is some(offset) {
-      end = unfinished + offset
-      lines = input.buffered()[..end].split('\n').list()
-      if source is some(name) {
-        started = Clock.monotonic()
-        refused = answer_batch(spool, name, lines, edit warnings.bad_files)
-        first_refused_line = first_refused_line else refused.map(index => line_count + index + 1)
-        wait = wait_after(end, Clock.monotonic() - started)
-      } else {
-        confirm(spool.append(lines, edit warnings.bad_files))
-      }
-
-      line_count += lines.size
-      warnings.print_new()
-      input.skip(end + 1)
-    }
-
-    unfinished = input.buffered().size
+  var input = Input(), first_refused_line: Int? = none
+  match source {
+    none => append_plain_lines(spool, edit input, edit warnings)
+    some(name) => first_refused_line = append_numbered_lines(spool, name, edit input, edit warnings)
   }
 
   // The producer may have died in the middle of a record.
-  is_unfinished = unfinished > 0
+  is_unfinished = input.is_unfinished()
   if is_unfinished or first_refused_line is not none {
     fail BadInput { first_refused_line, is_unfinished }
   }
 }
 
-const batch_bytes = 4_194_304
-const batch_wait = 5ms
+fn append_plain_lines(spool: Spool, edit input: Input, edit warnings: Warnings) {
+  claim before confirm(stored) { last Spool.append returned stored }
 
-// Each batch costs a few syncs and a new manifest, so wait a moment for more input to share them.
-fn gather(edit input: io.Reader, wait: Duration) {
-  _ = tasks.limit_waits(wait, () => input.fill(batch_bytes)) catch io.Error(failure) {
-    // Time ran out during a read, or between two. Neither loses any input.
-    if failure.reason is :busy | :canceled { return }
-    fail failure
+  while input.advance(usual_wait) {
+    confirm(spool.append(input.lines(), edit warnings.bad_files))
+    warnings.print_new()
   }
 }
 
-const busy_batch_bytes = 4096
-const longest_batch_wait = 250ms
+// Returns the number of the first line that was refused, counting from 1.
+fn append_numbered_lines(
+  spool: Spool,
+  source: Name,
+  edit input: Input,
+  edit warnings: Warnings,
+) -> Int? {
+  var wait = usual_wait, line_count = 0, first_refused_line: Int? = none
+  while input.advance(wait) {
+    lines = input.lines()
+    started = Clock.monotonic()
+    refused = answer_batch(spool, source, lines, edit warnings.bad_files)
+    wait = input.wait_after(Clock.monotonic() - started)
+    warnings.print_new()
 
-// A source's gaps make every save slower, and a busy producer would pay for one each time that it
-// filled its pipe. So after a large batch, the next one gathers for about as long as that one took.
-fn wait_after(size: Int, elapsed: Duration) -> Duration {
-  if size < busy_batch_bytes { return batch_wait }
-  max(batch_wait, min(elapsed, longest_batch_wait))
+    first_refused_line = first_refused_line else refused.map(index => line_count + index + 1)
+    line_count += lines.size
+  }
+
+  first_refused_line
 }
 
 fn confirm(stored: Span) {

@@ -150,7 +150,8 @@ pub fn Spool.forget(self, source: Name, edit bad_files: BadFiles) {
 // Stores all of the payloads or none, and returns their ids once they would survive a power cut.
 // If it fails while saving the manifest, they may have been stored.
 pub fn Spool.append(self, payloads: [[u8]], edit bad_files: BadFiles) -> Span {
-  require not payloads.is_empty(), payloads.all(payload => not payload.has('\n'))
+  require not payloads.is_empty()
+  proved require every payload in payloads { not payload.has('\n') }
   claim if succeeds { Spool.save returned _ }
 
   // It saves only after a try at writing the whole batch has succeeded.
