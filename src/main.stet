@@ -143,13 +143,15 @@ fn run(command: Command, edit warnings: Warnings) {
     :ack(dir, uploader, ids) =>
       Spool(dir.path()).acknowledge(uploader, ids, edit warnings.bad_files)
     :status(dir) => io.write_stdout(status.report(Spool(dir.path()).load()))
-    :stored(dir, source) => print_runs(Spool(dir.path()).load().numbers_of(source))
+    :stored(dir, source) => print_lines(Spool(dir.path()).load().numbers_of(source).runs)
     :forget(dir, source) => Spool(dir.path()).forget(source, edit warnings.bad_files)
   }
 }
 
-fn print_runs(numbers: IdSet) {
-  io.write_stdout(numbers.runs.map(span => "{span}\n").join(""))
+fn print_lines<T: Shown>(items: [T]) {
+  var text = ""
+  for item in items { text.add("{item}\n") }
+  io.write_stdout(text)
 }
 
 // What was wrong with an input whose other lines have all been handled.
@@ -203,6 +205,8 @@ fn append_numbered_lines(
   first_refused_line
 }
 
+// This doesn't use `print_lines`, which would need a list of the ids and make a text for each. That
+// slows an append of short records by a tenth.
 fn confirm(stored: Span) {
   claim if succeeds {
     io.printed()
@@ -216,7 +220,7 @@ fn confirm(stored: Span) {
 
 // Stores and answers a source's lines, and returns the position of the first that was refused.
 fn answer_batch(spool: Spool, source: Name, lines: [[u8]], edit bad_files: BadFiles) -> Int? {
-  claim before print_answers(answers) { last Spool.append_numbered returned answers }
+  claim before print_lines<Answer>(answers) { last Spool.append_numbered returned answers }
   claim before Spool.append_numbered(_, name, parsed, _) {
     name == source
       and parsed.size == lines.size
@@ -224,14 +228,8 @@ fn answer_batch(spool: Spool, source: Name, lines: [[u8]], edit bad_files: BadFi
   }
 
   answers = spool.append_numbered(source, lines.map(line => numbered.parse(line)), edit bad_files)
-  print_answers(answers)
+  print_lines(answers)
   answers.find(:refused)
-}
-
-fn print_answers(answers: [Answer]) {
-  var text = ""
-  for answer in answers { text.add("{answer}\n") }
-  io.write_stdout(text)
 }
 
 fn report_bad_input(bad: BadInput) -> u8 {
