@@ -31,7 +31,12 @@ claim never uses io.remove except [Spool.delete_segment, Spool.give_up_reserve]
 claim never uses Spool.delete_segment except [Spool.sweep]
 claim never uses Spool.sweep except [Spool.take_turn, Spool.change]
 
-// Freeing what an append left never cuts off a confirmed record.
+// No command saves a manifest or cuts a segment, except by the steps that every change takes.
+claim never uses Spool.save except [Spool.create, Spool.change]
+claim before Spool.cut(_, _) inside Spool.take_turn, Spool.change { true }
+
+// Freeing what an append left never cuts off a confirmed record. This rule, and those below that
+// list the commands, start again with each of them. A new command has to be added to the lists.
 claim before Spool.cut(_, place) inside Spool.add_uploader,
   Spool.rename_uploader,
   Spool.acknowledge,

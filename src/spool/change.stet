@@ -54,7 +54,8 @@ fn Spool.change<E>(
     @prepare(turn.loaded, kind, edit bad_files, apply)
   }
 
-  held = @reserve_size() catch _ { 0 }  // Each use of the reserve looks again, and names a failure.
+  // A failed change puts the reserve back to this size. If it's bad, the next use of it says so.
+  held = @reserve_size() catch _ { 0 }
   {
     @save(turn.lock, manifest) catch io.Error { reason: :full, .. } {
       @save_with_reserve(turn, manifest, held, edit bad_files)
