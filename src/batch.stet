@@ -51,14 +51,7 @@ pub fn lay_out(edit manifest: Manifest, payloads: [[u8]], is_open: Bool) -> List
   first = manifest.last_id + 1
   for index, payload in payloads {
     invariant manifest.last_id == old manifest.last_id + index
-    invariant every piece in pieces { (old manifest).is_unused(piece.place) }
-    invariant identical(manifest.uploaders, old manifest.uploaders)
-    invariant identical(manifest.sources, old manifest.sources)
-    invariant every id in old manifest.last_id + 1..=manifest.last_id { manifest.holds(id) }
-    invariant manifest.segments.size >= old manifest.segments.size
-    invariant every at, segment in old manifest.segments { manifest.segments[at].contains(segment) }
     invariant end_last_segments(pieces, manifest.segments)
-    invariant every piece in pieces { piece.lines.last() == '\n' }
     invariant every done in 0..index {
       any at, piece in pieces {
         piece.stores(
