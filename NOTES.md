@@ -21,8 +21,8 @@ None.
 10. While the disk has room, no change is stopped by a segment file that can't be deleted, an open
     segment that can't be written or a bad reserve. The exception is that a batch is all or none: if
     one of its records needs a name that can be neither deleted nor written, it's refused whole.
-11. None of those faults, and no failure to read a file, ever acknowledges or loses a record, brings
-    one back or stores one twice.
+11. None of those faults, and no failure to read a file, ever acknowledges a record, loses a
+    confirmed one, brings one back or stores one twice.
 12. What a failed or killed `append` didn't store never costs a later change its room, unless the
     disk refuses to free it.
 13. With a sound reserve and nothing else taking room, no commands leave a full disk unable to drain
@@ -83,7 +83,7 @@ None.
   segments. Nothing is deleted, and there's no repair command, but the segments can be read as text.
 
 ### A full disk and the reserve
-- When the disk is full, `append` fails. Old records are never dropped to make room for new ones.
+- Old records are never dropped to make room for new ones.
 - On a full disk, a change such as an `ack` uses a part of the reserve and then takes back as much
   as fits, even if it has failed. `append` stores nothing until all of it fits again.
 - A change that makes the manifest larger fails as on a full disk if it would leave too little room
