@@ -164,6 +164,8 @@ type BadInput { first_refused_line: Int?, is_unfinished: Bool }
 
 // Stores lines as they arrive, so that a producer can keep its pipe open all day.
 fn append_input(spool: Spool, source: Name?, edit warnings: Warnings) {
+  claim before confirm(stored) { last Spool.append returned stored }
+
   _ = spool.load()  // A wrong folder is reported before the first line comes.
 
   var input = Input(), first_refused_line: Int? = none
@@ -180,8 +182,6 @@ fn append_input(spool: Spool, source: Name?, edit warnings: Warnings) {
 }
 
 fn append_plain_lines(spool: Spool, edit input: Input, edit warnings: Warnings) {
-  claim before confirm(stored) { last Spool.append returned stored }
-
   while input.advance(usual_wait) {
     confirm(spool.append(input.lines(), edit warnings.bad_files))
     warnings.print_new()
