@@ -144,8 +144,8 @@ things that are **proved**, and `stet prove --list-claims` prints them all.
 - **A cursor never passes a gap.** Every id up to it is acknowledged, and the next one isn't.
   Records that were deleted before an uploader was added count as acknowledged for it.
 - **A record is saved before it's confirmed.** `append` gives its id only after writing and syncing
-  it, and then durably saving a manifest that lists it. No change frees an id for reuse, or writes or
-  cuts inside a segment's confirmed bytes.
+  it, and then durably saving a manifest that lists it. No change frees an id for reuse, or writes
+  or cuts inside a segment's confirmed bytes.
 - **An acknowledgment is saved before it's confirmed.** It adds just the ids that it names, for just
   that uploader. No command takes one back, and a renamed uploader keeps them all.
 - **A half-written record is never handed out.** `read` hands out only waiting records that are
